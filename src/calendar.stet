@@ -1,0 +1,17 @@
+// Time as the meter counts it, in whole seconds of UTC.
+import time
+
+// Seconds since 1970, in the years 0 to 9999.
+pub type Second = Int where -62_167_219_200 <= it <= 253_402_300_800
+
+// Reads an RFC 3339 time. A fraction of a second is refused, because dropping it could make two
+// seats that overlapped look like a handover.
+pub fn parse_second(word: Str) -> Second? {
+  timestamp = time.Timestamp.parse(word) catch _ { return none }
+  (second, nanoseconds) = timestamp.to_parts()
+  if nanoseconds == 0 { second } else { none }
+}
+
+pub fn format_second(second: Second) -> Text {
+  time.Timestamp.of(Moment.from_seconds(second)).format_fixed(0)
+}

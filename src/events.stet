@@ -1,0 +1,26 @@
+// What the service's systems report.
+import ./calendar { Second }
+
+// The name of a customer, a resource or an event.
+pub type Name = Text where is_name(it)
+
+// A name has no space, comma or equals sign, which separate the parts of a reply.
+fn is_name(text: Str) -> Bool {
+  1 <= text.size <= 128
+    and text.bytes.all(
+      c => c is 'a'..='z' | 'A'..='Z' | '0'..='9' | '-' | '_' | '.' | ':' | '/' | '@'
+    )
+}
+
+// How many workers or seats one resource has.
+pub type Units = Int where 0 <= it <= 1_000_000
+
+pub type Meter = workers | seats
+
+pub type Action = start(Units) | resize(Units) | stop
+
+// A resource is known by its customer, its meter and its name. An event's id is unique within its
+// customer.
+pub data Event { meter: Meter, resource: Name, at: Second, action: Action }
+
+pub data Report { customer: Name, id: Name, event: Event }

@@ -1,0 +1,65 @@
+// These tests run the real main on a simulated network, disk and clock.
+import tasks
+import server/scenarios { power_loss, set_disk_fault, start, write_bytes }
+
+with scenarios
+
+fn with_server(scenario: fn()) {
+  scenarios.run(main, settings: ["--listen", "127.0.0.1:8090"], scenario)
+}
+
+// Sends lines on the named connection, which stays open. Returns the reply, which is empty if
+// there wasn't one.
+fn send(connection: Str, lines: Str) -> Text {
+  write_bytes(connection, "{lines}\n", 10s).bytes().utf8_lossy().trim_end()
+}
+
+const start_web = "START acme e1 workers web 2026-10-31T22:00:00Z 2"
+
+test "an event is recorded once, and its id can't be reused for another" {
+  with_server(() => {
+    expect send("a", start_web) == "OK recorded"
+    expect send("b", start_web) == "OK duplicate"
+    expect send("b", "START acme e1 workers web 2026-10-31T23:00:00+01:00 2") == "OK duplicate"
+    expect send("b", "START acme e1 workers web 2026-10-31T22:00:00Z 3") == "ERR conflict"
+    expect send("b", "START bolt e1 workers web 2026-10-31T22:00:00Z 3") == "OK recorded"
+  })
+}
+
+test "when several systems send one event at once, just one records it" {
+  with_server(() => {
+    replies = simulate(only: [], () => tasks.map_index(3, i => send("system-{i}", start_web)))
+    expect replies.sorted() == ["OK duplicate", "OK duplicate", "OK recorded"]
+  })
+}
+
+test "whatever fails, an acknowledged event is kept" {
+  with_server(() => {
+    reply = simulate(() => send("before", start_web))
+    again = send("after", start_web)
+    expect again == "OK duplicate" or (again == "OK recorded" and reply != "OK recorded")
+
+    power_loss()
+    start([])
+    expect send("last", start_web) == "OK duplicate"
+  })
+}
+
+test "an event that can't be saved isn't acknowledged" {
+  with_server(() => {
+    set_disk_fault(:full)
+    expect send("a", start_web) == "ERR down"
+    set_disk_fault(:ok)
+    expect send("b", start_web) == "OK recorded"
+  })
+}
+
+test "a line that isn't a command closes the connection, and the lines after it aren't run" {
+  with_server(() => {
+    (line, goodbye) = each(("HELLO", "ERR unknown\n"), ("x".repeat(2_000), "ERR long\n"))
+    reply = write_bytes("stranger", "{line}\n{start_web}\n", 1s)
+    expect reply.bytes() == goodbye
+    expect reply.is_closed()
+    expect send("a", start_web) == "OK recorded"
+  })
+}

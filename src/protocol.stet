@@ -1,0 +1,36 @@
+// Parses a line into a request. README.md lists the commands.
+import ./calendar
+import ./events { Action, Event, Meter, Name, Report, Units }
+import ./rejection { Rejection }
+
+pub type Request = report(Report)
+
+pub fn parse(line: [u8]) -> Request {
+  words = line.utf8_lossy().words().map(word => Text(word))
+  match words[..] {
+    ["START", _, _, _, _, _, units] => :report(parse_report(words, :start(parse_units(units))))
+    ["RESIZE", _, _, _, _, _, units] => :report(parse_report(words, :resize(parse_units(units))))
+    ["STOP", _, _, _, _, _] => :report(parse_report(words, :stop))
+    ["START" | "RESIZE" | "STOP", ..] => fail Rejection.args
+    else => fail Rejection.unknown
+  }
+}
+
+fn parse_report(words: [Text], action: Action) -> Report {
+  [_, customer, id, meter, resource, at, ..] = words else fail Rejection.args
+  event = Event {
+    meter: Meter.from_name(meter) else fail Rejection.bad,
+    resource: parse_name(resource),
+    at: calendar.parse_second(at) else fail Rejection.bad,
+    action,
+  }
+
+  Report { customer: parse_name(customer), id: parse_name(id), event }
+}
+
+fn parse_name(word: Str) -> Name { Name.of(word) else fail Rejection.bad }
+
+fn parse_units(word: Str) -> Units {
+  number = word.parse_digits(10) else fail Rejection.bad
+  Units.of(number) else fail Rejection.bad
+}
