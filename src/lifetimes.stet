@@ -1,0 +1,59 @@
+// Rebuilds resources' lifetimes from their events. Only the events' own times matter, and never the
+// order in which they arrived.
+import ./calendar { Second }
+import ./events { Action, Meter, Name, Report, Units }
+
+// A stretch of time in which a resource ran at one size. It includes `from`, but not `until`.
+pub data Span {
+  resource: Name,
+  units: Units,
+  from: Second,
+  until: Second,
+  began: List<Name>,  // The events that gave the resource this size.
+  ended: List<Name>,  // The events at `until`. There are none if the span was cut off there.
+} where from < until
+
+// Returns the spans of one customer's resources on a meter, by resource and then by time. Whatever
+// is still running at `horizon` is cut off there.
+pub fn spans(reports: [Report], meter: Meter, horizon: Second) -> List<Span> {
+  var relevant = reports.filter(report => report.event.meter == meter and report.event.at < horizon)
+  relevant.sort_by(report => (report.event.resource[..], report.event.at, report.id[..]))
+  relevant.chunks_by(report => report.event.resource[..]).flat_map(own => lifetime(own, horizon))
+}
+
+// `reports` are one resource's, in order of time.
+fn lifetime(reports: [Report], horizon: Second) -> List<Span> {
+  var lived = List<Span>(), running: Span? = none
+  for together in reports.chunks_by(report => report.event.at) {
+    first = together[0].event
+    ids = together.map(report => report.id)
+    size = size_after(running?.units, together.map(report => report.event.action))
+    if running is some(span) { lived.push(Span { ..span, until: first.at, ended: ids }) }
+
+    running = size.map(units => Span {
+      resource: first.resource,
+      units,
+      from: first.at,
+      until: horizon,
+      began: ids,
+      ended: [],
+    })
+  }
+
+  if running is some(span) { lived.push(span) }
+  lived
+}
+
+// Returns a resource's size after all that it did in one second, or none if it isn't running.
+//
+// Nothing says in what order those actions came, so starts and stops are paired off. That reads a
+// pair as a restart if the resource was running, and as a life too short to measure if it wasn't.
+// Between two sizes, the customer gets the smaller.
+fn size_after(size: Units?, actions: [Action]) -> Units? {
+  started = actions.filter_map(action => if action is :start(units) { units } else { none })
+  resized = actions.filter_map(action => if action is :resize(units) { units } else { none })
+  stops = actions.count(action => action is :stop)
+
+  is_running = if started.size == stops { size is not none } else { started.size > stops }
+  if is_running { resized.min() else started.min() else size } else { none }
+}
