@@ -1,5 +1,7 @@
-// Time as the meter counts it, in whole seconds of UTC.
-import time
+// Time as the meter counts it, in whole seconds and calendar months of UTC.
+import time { YearMonth }
+
+const seconds_per_day = 86_400
 
 // Seconds since 1970, in the years 0 to 9999.
 pub type Second = Int where -62_167_219_200 <= it <= 253_402_300_800
@@ -14,4 +16,14 @@ pub fn parse_second(word: Str) -> Second? {
 
 pub fn format_second(second: Second) -> Text {
   time.Timestamp.of(Moment.from_seconds(second)).format_fixed(0)
+}
+
+// A stretch of time that includes `from`, but not `until`.
+pub data Period { from: Second, until: Second }
+
+pub fn period_of(month: YearMonth) -> Period {
+  Period {
+    from: month.first_day().day_number() * seconds_per_day,
+    until: (month.last_day().day_number() + 1) * seconds_per_day,
+  }
 }
