@@ -1,0 +1,75 @@
+// Writes a customer's statement, in which each quantity is followed by the evidence for it.
+import time { YearMonth }
+import ./billing { Charge }
+import ./calendar { Second }
+import ./events { Meter, Name, Report }
+import ./lifetimes { Span }
+import ./usage
+
+// All that one statement is drawn up from.
+pub data Basis {
+  customer: Name,
+  month: YearMonth,
+  since: YearMonth,  // The first month that it may adjust.
+  horizon: Second,   // The end of the month, or the present if that's sooner.
+  reports: List<Report>,
+  earlier: List<Charge>,  // What the earlier statements charged.
+}
+
+pub data Statement { charges: List<Charge>, text: Text }
+
+pub fn draw_up(basis: Basis) -> Statement {
+  var charges = List<Charge>(), text = ""
+  for meter in Meter.all {
+    spans = lifetimes.spans(basis.reports, meter, basis.horizon)
+    due = billing.charges(spans, meter, basis.earlier, basis.since, basis.month)
+    for charge in due {
+      text.add(charge_line(basis.customer, basis.month, charge))
+      add_usage_trace(edit text, usage.within(spans, calendar.period_of(charge.month)), meter)
+    }
+
+    charges.append(due)
+  }
+
+  Statement { charges, text }
+}
+
+// Returns the line for a charge on the statement of `month`.
+pub fn charge_line(customer: Name, month: YearMonth, charge: Charge) -> Text {
+  amount = charge.now - charge.was
+  quantity = match charge.meter {
+    :workers => "hours={format_hours(charge.hour_ticks())} seconds={amount}"
+    :seats => "peak={amount}"
+  }
+
+  subject = "{customer} {charge.month} {charge.meter.name}"
+  if charge.month == month { return "usage {subject} {quantity}\n" }
+  "adjustment {subject} {quantity} was={charge.was} now={charge.now}\n"
+}
+
+fn format_hours(ticks: i128) -> Text {
+  sign = if ticks < 0 { "-" } else { "" }
+  fraction = Int(ticks.abs() % billing.ticks_per_hour)
+  "{sign}{ticks.abs() / billing.ticks_per_hour}.{fraction.zero_pad(4)}"
+}
+
+// Lists the spans that add up to a month's quantity.
+fn add_usage_trace(edit text: Text, spans: [Span], meter: Meter) {
+  match meter {
+    :workers => for span in spans { text.add(span_line("span", span, meter)) }
+    :seats => {
+      peak = usage.peak(spans) else return
+      text.add("  peak at={calendar.format_second(peak.at)}\n")
+      for span in spans {
+        if span.from <= peak.at < span.until { text.add(span_line("span", span, meter)) }
+      }
+    }
+  }
+}
+
+fn span_line(label: Str, span: Span, meter: Meter) -> Text {
+  times = "from={calendar.format_second(span.from)} until={calendar.format_second(span.until)}"
+  seconds = if meter is :workers { " seconds={usage.worker_seconds(span)}" } else { "" }
+  ids = "began={span.began.join(",")} ended={span.ended.join(",")}"
+  "  {label} {span.resource} size={span.units} {times}{seconds} {ids}\n"
+}
