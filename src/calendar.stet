@@ -3,12 +3,17 @@ import time { YearMonth }
 
 const seconds_per_day = 86_400
 
-// Seconds since 1970, in the years 0 to 9999.
-pub type Second = Int where -62_167_219_200 <= it <= 253_402_300_800
+const end_of_time = 253_402_300_800  // The midnight that ends the year 9999.
+
+// Seconds since 1970, from the start of the year 0.
+pub type Second = Int where -62_167_219_200 <= it <= end_of_time
+
+// A period can end at the end of time, but RFC 3339 can't write that as the time of an event.
+pub type EventTime = Second where it < end_of_time
 
 // Reads an RFC 3339 time. A fraction of a second is refused, because dropping it could make two
 // seats that overlapped look like a handover.
-pub fn parse_second(word: Str) -> Second? {
+pub fn parse_second(word: Str) -> EventTime? {
   timestamp = time.Timestamp.parse(word) catch _ { return none }
   (second, nanoseconds) = timestamp.to_parts()
   if nanoseconds == 0 { second } else { none }

@@ -1,5 +1,5 @@
 // What the service's systems report.
-import ./calendar { Second }
+import ./calendar { EventTime }
 
 // The name of a customer, a resource or an event.
 pub type Name = Text where is_name(it)
@@ -21,6 +21,17 @@ pub type Action = start(Units) | resize(Units) | stop
 
 // A resource is known by its customer, its meter and its name. An event's id is unique within its
 // customer.
-pub data Event { meter: Meter, resource: Name, at: Second, action: Action }
+pub data Event { meter: Meter, resource: Name, at: EventTime, action: Action }
 
 pub data Report { customer: Name, id: Name, event: Event }
+
+// Returns the request that makes this report.
+pub fn Report.line(self) -> Text {
+  Event { meter, resource, at, action } = @event
+  subject = "{@customer} {@id} {meter.name} {resource} {calendar.format_second(at)}"
+  match action {
+    :start(units) => "START {subject} {units}"
+    :resize(units) => "RESIZE {subject} {units}"
+    :stop => "STOP {subject}"
+  }
+}

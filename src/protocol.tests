@@ -18,3 +18,7 @@ test "a malformed line is told why" {
 test "no line makes the parser panic" (line: List<u8>) {
   _ = parse(line) catch _ { return }
 }
+
+test "a report's line reads back as the same report" (report: Report) {
+  expect parse(report.line()) == :report(report)
+}

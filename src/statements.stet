@@ -13,19 +13,30 @@ pub data Basis {
   since: YearMonth,  // The first month that it may adjust.
   horizon: Second,   // The end of the month, or the present if that's sooner.
   reports: List<Report>,
+  settled_count: Size,    // The first this many reports were known at the previous close.
   earlier: List<Charge>,  // What the earlier statements charged.
-}
+} where settled_count <= reports.size
 
 pub data Statement { charges: List<Charge>, text: Text }
 
 pub fn draw_up(basis: Basis) -> Statement {
   var charges = List<Charge>(), text = ""
+  (settled, recent) = (basis.reports[..basis.settled_count], basis.reports[basis.settled_count..])
   for meter in Meter.all {
     spans = lifetimes.spans(basis.reports, meter, basis.horizon)
     due = billing.charges(spans, meter, basis.earlier, basis.since, basis.month)
+    has_adjustments = due.any(charge => charge.month != basis.month)
+    old_spans = lifetimes.spans(if has_adjustments { settled } else { [] }, meter, basis.horizon)
+
     for charge in due {
       text.add(charge_line(basis.customer, basis.month, charge))
-      add_usage_trace(edit text, usage.within(spans, calendar.period_of(charge.month)), meter)
+      period = calendar.period_of(charge.month)
+      now = usage.within(spans, period)
+      if charge.month == basis.month {
+        add_usage_trace(edit text, now, meter)
+      } else {
+        add_adjustment_trace(edit text, usage.within(old_spans, period), now, recent, charge)
+      }
     }
 
     charges.append(due)
@@ -65,6 +76,42 @@ fn add_usage_trace(edit text: Text, spans: [Span], meter: Meter) {
       }
     }
   }
+}
+
+// Lists the late events that bear on a closed month, and what they changed. For workers that's the
+// spans whose difference is the adjustment, and for seats it's the new peak.
+fn add_adjustment_trace(
+  edit text: Text,
+  was: [Span],
+  now: [Span],
+  recent: [Report],
+  charge: Charge,
+) {
+  (removed, added) = (missing_from(now, was), missing_from(was, now))
+  var changed = Set<Name>()
+  for span in removed { changed.add(span.resource) }
+  for span in added { changed.add(span.resource) }
+
+  month_end = calendar.period_of(charge.month).until
+  for report in recent {
+    event = report.event
+    if event.meter == charge.meter and event.at < month_end and changed.has(event.resource) {
+      text.add("  late {report.line()}\n")
+    }
+  }
+
+  match charge.meter {
+    :workers => {
+      for span in removed { text.add(span_line("removed", span, :workers)) }
+      for span in added { text.add(span_line("added", span, :workers)) }
+    }
+    :seats => add_usage_trace(edit text, now, :seats)
+  }
+}
+
+fn missing_from(others: [Span], spans: [Span]) -> List<Span> {
+  present = Set.of(others)
+  spans.filter(span => not present.has(span))
 }
 
 fn span_line(label: Str, span: Span, meter: Meter) -> Text {
