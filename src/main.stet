@@ -1,19 +1,23 @@
-// meter --listen HOST:PORT [--data DIR]
+// meter --listen HOST:PORT --first-month YYYY-MM [--data DIR]
 //
 // Collects start, resize and stop reports, and turns them into monthly statements.
 import cli
 import net
 import system
 import tasks
+import time { YearMonth }
+import server/config
 import server/listener
+import server/rules
 import server/saved_state
 import server/saved_state_disk
 import ./state { database }
 import ./talk
 
 data Options is cli.Cli {
-  listen: net.Address,  // where clients connect
-  data: cli.File?,      // the folder that holds the events and statements (data by default)
+  listen: net.Address,     // where clients connect
+  first_month: YearMonth,  // the first month to bill, which can't be changed later
+  data: cli.File?,         // the folder that holds the events and statements (data by default)
 }
 
 fn run_listener(address: net.Address) {
@@ -33,6 +37,11 @@ fn main() {
   options = cli.read<Options>("meter")
   data: Path = options.data?.path() else "data"
   with saved_state.Store = saved_state_disk.open_in(database, data) {
+    first_month = database.change(rules.no_caller(), (state, _) => state.begin(options.first_month))
+    if first_month != options.first_month {
+      fail config.exit_error(2, "--first-month has to be {first_month}, where this data begins")
+    }
+
     database.upkeep().run(() => run_listener(options.listen))
   }
 }

@@ -1,11 +1,21 @@
 // These tests run the real main on a simulated network, disk and clock.
 import tasks
-import server/scenarios { power_loss, set_disk_fault, start, write_bytes }
+import time
+import server/scenarios { checkpoint, move_clock, power_loss, set_disk_fault, start, write_bytes }
 
 with scenarios
 
+// Runs a scenario against a server that bills from October 2026, on the sixth of January 2027.
 fn with_server(scenario: fn()) {
-  scenarios.run(main, settings: ["--listen", "127.0.0.1:8090"], scenario)
+  scenarios.run(main, settings: ["--listen", "127.0.0.1:8090", "--first-month", "2026-10"], () => {
+    set_clock("2027-01-06T00:00:00Z")
+    scenario()
+  })
+}
+
+fn set_clock(to: Str) {
+  moment = time.parse(to) else panic("that isn't a time")
+  move_clock(moment - Moment.from_ms(checkpoint().at))
 }
 
 // Sends lines on the named connection, which stays open. Returns the reply, which is empty if
@@ -61,5 +71,23 @@ test "a line that isn't a command closes the connection, and the lines after it 
     expect reply.bytes() == goodbye
     expect reply.is_closed()
     expect send("a", start_web) == "OK recorded"
+  })
+}
+
+test "a draft counts a running resource up to the server's own time" {
+  with_server(() => {
+    expect send("a", start_web) == "OK recorded"
+    set_clock("2027-01-01T03:00:00Z")
+    expect send("a", "STATEMENT acme 2027-01").lines()[..2]
+      == ["OK 3 draft", "usage acme 2027-01 workers hours=6.0000 seconds=21600"]
+  })
+}
+
+test "the first month can't be changed" {
+  with_server(() => {
+    scenarios.send_sigterm()
+    restart = scenarios.run_command("--listen 127.0.0.1:8090 --first-month 2026-09")
+    expect restart.exit_code == 2
+    expect restart.stderr.contains("--first-month has to be 2026-10")
   })
 }

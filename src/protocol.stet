@@ -1,9 +1,12 @@
 // Parses a line into a request. README.md lists the commands.
+import time { YearMonth }
 import ./calendar
 import ./events { Action, Event, Meter, Name, Report, Units }
 import ./rejection { Rejection }
 
-pub type Request = report(Report)
+pub type Request = report(Report) | query(Query)
+
+pub type Query = statement(customer: Name, month: YearMonth)
 
 pub fn parse(line: [u8]) -> Request {
   words = line.utf8_lossy().words().map(word => Text(word))
@@ -11,7 +14,8 @@ pub fn parse(line: [u8]) -> Request {
     ["START", _, _, _, _, _, units] => :report(parse_report(words, :start(parse_units(units))))
     ["RESIZE", _, _, _, _, _, units] => :report(parse_report(words, :resize(parse_units(units))))
     ["STOP", _, _, _, _, _] => :report(parse_report(words, :stop))
-    ["START" | "RESIZE" | "STOP", ..] => fail Rejection.args
+    ["STATEMENT", customer, month] => :query(:statement(parse_name(customer), parse_month(month)))
+    ["START" | "RESIZE" | "STOP" | "STATEMENT", ..] => fail Rejection.args
     else => fail Rejection.unknown
   }
 }
@@ -29,6 +33,8 @@ fn parse_report(words: [Text], action: Action) -> Report {
 }
 
 fn parse_name(word: Str) -> Name { Name.of(word) else fail Rejection.bad }
+
+fn parse_month(word: Str) -> YearMonth { YearMonth.parse(word) else fail Rejection.bad }
 
 fn parse_units(word: Str) -> Units {
   number = word.parse_digits(10) else fail Rejection.bad

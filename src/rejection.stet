@@ -4,3 +4,5 @@ pub type Rejection =
   | args      // It has the wrong number of arguments.
   | bad       // An argument is malformed or out of range.
   | conflict  // The customer has a different event with that id.
+  | missing   // There's no such customer, or the month is before the first.
+  | early     // The month hasn't begun.

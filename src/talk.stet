@@ -3,7 +3,9 @@ import error
 import net
 import server/listener
 import server/rules
+import server/store
 import ./protocol
+import ./queries
 import ./rejection { Rejection }
 import ./state { database }
 
@@ -23,7 +25,7 @@ pub fn handle_connection(edit connection: listener.Connection) {
       match e {
         // The client may be speaking another protocol, so its later lines mustn't run as commands.
         Rejection(:unknown) => return connection.send("ERR unknown\n")
-        Rejection(reason) => "ERR {reason.name}"
+        Rejection(reason) => "ERR {reason.name}\n"
         error.Error(failure) => {
           Log.line("the store failed: {failure}")
           return connection.send("ERR down\n")
@@ -31,7 +33,7 @@ pub fn handle_connection(edit connection: listener.Connection) {
       }
     }
 
-    connection.send("{reply}\n")
+    connection.send(reply)
   }
 }
 
@@ -40,7 +42,11 @@ fn respond(line: [u8]) -> Text {
     :report(report) => {
       receipt = database.change(rules.no_caller(), (state, _) => state.record(report))
       if receipt is :conflict { fail Rejection.conflict }
-      "OK {receipt.name}"
+      "OK {receipt.name}\n"
+    }
+    :query(query) => {
+      now = Clock.now().seconds()
+      store.read_state(database.state(), state => queries.run(state, query, now))
     }
   }
 }
