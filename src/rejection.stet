@@ -5,4 +5,5 @@ pub type Rejection =
   | bad       // An argument is malformed or out of range.
   | conflict  // The customer has a different event with that id.
   | missing   // There's no such customer, or the month is before the first.
-  | early     // The month hasn't begun.
+  | early     // The month hasn't begun, or can't be closed because it hasn't ended.
+  | order     // An earlier month has to be closed first.

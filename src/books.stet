@@ -1,0 +1,38 @@
+// Which months are closed. They close in order, and each in two steps, since a large month's
+// statements are too much to save in one change.
+import time { YearMonth }
+import server/store
+import ./calendar { Second }
+import ./rejection { Rejection }
+
+pub type Books {
+  pub readonly first: YearMonth,     // Usage before this month isn't billed.
+  pub readonly unclosed: YearMonth,  // The earliest month that isn't closed.
+
+  // An event that arrives now first counts on this month's statement. It's the month after
+  // `unclosed` while that one is being closed, and otherwise the same month.
+  pub readonly open: YearMonth,
+} where first <= unclosed and 0 <= unclosed.months_until(open) <= 1
+
+pub Books is store.Row
+
+pub fn Books.new(first: YearMonth) -> Books { Books { first, unclosed: first, open: first } }
+
+pub fn Books.is_closed(self, month: YearMonth) -> Bool { month < @unclosed }
+
+pub fn Books.is_closing(self) -> Bool { @open != @unclosed }
+
+// Fixes which events the month's statements will count. It does nothing if that's been done, so a
+// close that was interrupted can be asked for again.
+pub fn Books.begin_closing(edit self, month: YearMonth, now: Second) {
+  if month < @first { fail Rejection.missing }
+  if month < @open { return }
+  if now < calendar.period_of(month).until { fail Rejection.early }
+  if month != @unclosed { fail Rejection.order }
+  @open = month.plus_months(1) else fail Rejection.early
+}
+
+// Call this once all of the month's statements are saved.
+pub fn Books.finish_closing(edit self, month: YearMonth) {
+  if month == @unclosed { @unclosed = @open }
+}
