@@ -91,3 +91,12 @@ test "the first month can't be changed" {
     expect restart.stderr.contains("--first-month has to be 2026-10")
   })
 }
+
+test "a month can't be closed until it has ended by the server's clock" {
+  with_server(() => {
+    set_clock("2026-10-31T23:59:00Z")
+    expect send("a", "CLOSE 2026-10") == "ERR early"
+    set_clock("2026-11-01T00:00:00Z")
+    expect send("a", "CLOSE 2026-10") == "OK closed"
+  })
+}

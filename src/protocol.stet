@@ -4,7 +4,7 @@ import ./calendar
 import ./events { Action, Event, Meter, Name, Report, Units }
 import ./rejection { Rejection }
 
-pub type Request = report(Report) | query(Query)
+pub type Request = report(Report) | close(YearMonth) | query(Query)
 
 pub type Query = statement(customer: Name, month: YearMonth)
 
@@ -14,8 +14,9 @@ pub fn parse(line: [u8]) -> Request {
     ["START", _, _, _, _, _, units] => :report(parse_report(words, :start(parse_units(units))))
     ["RESIZE", _, _, _, _, _, units] => :report(parse_report(words, :resize(parse_units(units))))
     ["STOP", _, _, _, _, _] => :report(parse_report(words, :stop))
+    ["CLOSE", month] => :close(parse_month(month))
     ["STATEMENT", customer, month] => :query(:statement(parse_name(customer), parse_month(month)))
-    ["START" | "RESIZE" | "STOP" | "STATEMENT", ..] => fail Rejection.args
+    ["START" | "RESIZE" | "STOP" | "CLOSE" | "STATEMENT", ..] => fail Rejection.args
     else => fail Rejection.unknown
   }
 }

@@ -5,7 +5,7 @@ import ./events { Name }
 import ./protocol { Query }
 import ./rejection { Rejection }
 import ./state { State }
-import ./statements { Basis }
+import ./statements
 
 // Returns the reply.
 pub fn run(state: State, query: Query, now: Second) -> Text {
@@ -15,15 +15,24 @@ pub fn run(state: State, query: Query, now: Second) -> Text {
 }
 
 fn statement(state: State, customer: Name, month: YearMonth, now: Second) -> Text {
-  first_month = state.first_month else panic("main saves the first month before it listens")
-  reports = state.reports_of(customer)
-  if month < first_month or reports.is_empty() { fail Rejection.missing }
+  if not state.has_statement(customer, month) { fail Rejection.missing }
+  if state.is_closed(month) {
+    text = state.closed_text(customer, month) else panic("a close saves every statement")
+    return listing("closed", text)
+  }
+
+  basis = state.basis(customer, month, draft_horizon(state, month, now))
+  listing("draft", statements.draw_up(basis).text)
+}
+
+// Returns how far a month's drafts count.
+fn draft_horizon(state: State, month: YearMonth, now: Second) -> Second {
+  // An adjustment starts from what was billed, which isn't all saved until a close has finished.
+  if state.books().is_closing() { fail Rejection.closing }
 
   period = calendar.period_of(month)
   if now < period.from { fail Rejection.early }
-  horizon = min(now, period.until)
-  basis = Basis { customer, month, since: month, horizon, reports, settled_count: 0, earlier: [] }
-  listing("draft", statements.draw_up(basis).text)
+  min(now, period.until)
 }
 
 fn listing(status: Str, lines: Str) -> Text { "OK {lines.count("\n")} {status}\n{lines}" }

@@ -1,3 +1,4 @@
+import ./closing
 import ./protocol
 
 const october = YearMonth { year: 2026, month: 10 }
@@ -7,6 +8,17 @@ fn send(edit state: State, line: Str) -> Text {
   now = calendar.parse_second("2027-01-06T00:00:00Z") else panic("that's a time")
   reply = match protocol.parse(line) {
     :report(report) => "OK {state.record(report).name}"
+    :close(month) => {
+      state.begin_closing(month, now)
+      for customer in state.customers_in(month) {
+        for part in closing.parts_to_save(state, customer, month) {
+          state.save_part(customer, month, part)
+        }
+      }
+
+      state.finish_closing(month)
+      "OK closed"
+    }
     :query(query) => run(state, query, now)
   } catch e {
     return "ERR {e.name}"
@@ -39,4 +51,53 @@ test "there's no statement for a stranger, or for a month outside the books" {
   expect send(edit state, "STATEMENT acme 2026-09") == "ERR missing"
   expect send(edit state, "STATEMENT acme 2027-02") == "ERR early"
   expect send(edit state, "STATEMENT acme 2026-13") == "ERR bad"
+}
+
+// Returns a statement's charges, without their traces.
+fn charges(edit state: State, request: Str) -> List<Text> {
+  reply = send(edit state, request)
+  reply.lines()[1..].filter(line => not line.starts_with(" ")).map(line => Text(line))
+}
+
+test "a late event leaves a closed statement alone, and is adjusted just once, in the open month" {
+  var state = state_after(["START acme e1 workers web 2026-10-31T20:00:00Z 1", "CLOSE 2026-10"])
+  closed = send(edit state, "STATEMENT acme 2026-10")
+  expect closed.starts_with("OK 3 closed\nusage acme 2026-10 workers hours=4.0000 ")
+
+  expect send(edit state, "STOP acme e2 workers web 2026-10-31T23:00:00Z") == "OK recorded"
+  expect send(edit state, "CLOSE 2026-10") == "OK closed"
+  expect send(edit state, "STATEMENT acme 2026-10") == closed
+
+  credit = "adjustment acme 2026-10 workers hours=-1.0000 seconds=-3600 was=14400 now=10800"
+  for month in ["2026-11", "2026-12"] {
+    expect charges(edit state, "STATEMENT acme 2026-11")[0] == credit
+    expect not send(edit state, "STATEMENT acme 2026-12").contains("adjustment")
+    expect send(edit state, "CLOSE {month}") == "OK closed"
+  }
+}
+
+test "a customer who is discovered late gets adjustments, and no statement in a closed month" {
+  var state = state_after([
+    "CLOSE 2026-10",
+    "CLOSE 2026-11",
+    "START bolt e1 seats team 2026-10-15T00:00:00Z 3",
+  ])
+  expect send(edit state, "STATEMENT bolt 2026-11") == "ERR missing"
+  expect charges(edit state, "STATEMENT bolt 2026-12")[1..] == [
+    "adjustment bolt 2026-10 seats peak=3 was=0 now=3",
+    "adjustment bolt 2026-11 seats peak=3 was=0 now=3",
+    "usage bolt 2026-12 seats peak=3",
+  ]
+}
+
+test "a statement of several pages is saved just as its draft read" {
+  var state = state_after(
+    List
+      .filled_by(900, i => "START acme {i} seats {i} 2026-10-15T00:00:00Z 1")
+      .map(line => line[..])
+  )
+  draft = send(edit state, "STATEMENT acme 2026-10")
+  expect send(edit state, "CLOSE 2026-10") == "OK closed"
+  expect state.summary("acme", october)?.page_count == 3
+  expect send(edit state, "STATEMENT acme 2026-10") == draft.replace("draft", "closed")
 }

@@ -2,14 +2,29 @@
 import time { YearMonth }
 import server/saved_state
 import server/store
+import ./billing { Charge }
+import ./books { Books }
+import ./calendar { Second }
 import ./events { Event, Name, Report }
+import ./statements { Basis }
+
+// An event, and the month that was open when it arrived.
+data Arrival { event: Event, open_month: YearMonth }
+
+// A customer has a statement for each month from the one that was open at their first event.
+data Customer { since: YearMonth }
+
+// A statement is saved as it was written, so that no later release can word or count it otherwise.
+// Its text may be long, so that's cut into pages, which are saved ahead of the summary.
+pub data Summary { charges: List<Charge>, page_count: Size }
+pub type Part = page(number: Int, text: Text) | summary(Summary)
 
 pub type State {
-  // Usage before this month isn't billed. It's none only until the first start has saved it.
-  pub readonly first_month: YearMonth? = none,
-
-  // By customer and event id.
-  events: store.Table<(Name, Name), Event, store.OnDisk> = store.Table(),
+  saved_books: Books? = none,
+  customers: store.Table<Name, Customer> = store.Table(),
+  events: store.Table<(Name, Name), Arrival, store.OnDisk> = store.Table(),
+  summaries: store.Table<(Name, YearMonth), Summary, store.OnDisk> = store.Table(),
+  pages: store.Table<(Name, YearMonth, Int), Text, store.OnDisk> = store.Table(),
 }
 
 pub State is store.Tables
@@ -22,28 +37,125 @@ pub State is saved_state.Stored {
   fn rules(before: State, after: State, edit tx: saved_state.Tx) {
     events_are_fixed = after.events.all_old_rows(before.events, _ => false)
     tx.guard_rule("an event is never changed or removed", events_are_fixed)
+
+    statements_are_fixed = after.summaries.all_changes(
+      before.summaries,
+      (key, _, _) => not before.is_closed(key.1),
+    ) and after.pages.all_changes(before.pages, (key, _, _) => not before.is_closed(key.1))
+    tx.guard_rule("a closed month's statements never change", statements_are_fixed)
+
+    stays_closed = match (before.saved_books, after.saved_books) {
+      (none, _) => true
+      (some(was), some(now)) =>
+        now.first == was.first and now.unclosed >= was.unclosed and now.open >= was.open
+      (some(_), none) => false
+    }
+
+    tx.guard_rule("a closed month is never reopened", stays_closed)
   }
 }
 
-// Saves the first month, unless one has been saved already. Returns the one that holds.
+// ## Months
+
+// Starts the books at this month, unless they've been started already. Returns their first month.
 pub fn State.begin(edit self, first_month: YearMonth) -> YearMonth {
-  if @first_month is some(saved) { return saved }
-  @first_month = first_month
-  first_month
+  if @saved_books is none { @saved_books = Books(first_month) }
+  @books().first
 }
+
+pub fn State.books(self) -> Books {
+  @saved_books else panic("main starts the books before it listens")
+}
+
+pub fn State.is_closed(self, month: YearMonth) -> Bool {
+  @saved_books is some(saved) and saved.is_closed(month)
+}
+
+pub fn State.begin_closing(edit self, month: YearMonth, now: Second) {
+  var changed = @books()
+  changed.begin_closing(month, now)
+  @saved_books = changed
+}
+
+pub fn State.finish_closing(edit self, month: YearMonth) {
+  var changed = @books()
+  changed.finish_closing(month)
+  @saved_books = changed
+}
+
+// ## Events
 
 pub type Receipt = recorded | duplicate | conflict
 
 pub fn State.record(edit self, report: Report) -> Receipt {
   key = (report.customer, report.id)
   if @events.get(key) is some(known) {
-    return if known == report.event { :duplicate } else { :conflict }
+    return if known.event == report.event { :duplicate } else { :conflict }
   }
 
-  @events.insert(key, report.event)
+  open_month = @books().open
+  @events.insert(key, Arrival { event: report.event, open_month })
+  if not @customers.has(report.customer) {
+    @customers.insert(report.customer, Customer { since: open_month })
+  }
+
   :recorded
 }
 
-pub fn State.reports_of(self, customer: Name) -> List<Report> {
-  @events.all().under(customer).map(row => Report { customer, id: row.key().1, event: row.value() })
+// ## Statements
+
+pub fn State.has_statement(self, customer: Name, month: YearMonth) -> Bool {
+  @customers.get(customer) is some(known) and known.since <= month
+}
+
+// Returns the customers who have a statement for a month, in order of name.
+pub fn State.customers_in(self, month: YearMonth) -> List<Name> {
+  @customers.all().keys().filter(customer => @has_statement(customer, month))
+}
+
+// Gathers what a statement is drawn up from, for a month that isn't closed. Once the month has
+// begun to close this no longer changes, since new events count from the next month.
+pub fn State.basis(self, customer: Name, month: YearMonth, horizon: Second) -> Basis {
+  var reports = List<Report>(), recent = List<Report>()
+  for row in @events.all().under(customer) {
+    Arrival { event, open_month } = row.value()
+    report = Report { customer, id: row.key().1, event }
+    if open_month < month {
+      reports.push(report)
+    } else if open_month == month {
+      recent.push(report)
+    }
+  }
+
+  settled_count = reports.size
+  reports.append(recent)
+  earlier = @summaries.all().under(customer).values().flat_map(summary => copy summary.charges)
+
+  // Adjustments go on the very next statement, so the drafts for later months have none.
+  since = if month == @books().unclosed { @books().first } else { month }
+  Basis { customer, month, since, horizon, reports, settled_count, earlier }
+}
+
+// Saves part of a statement for the month that's being closed. If two clients close it at once,
+// they save the same parts, and the slower one's are dropped once the month is closed.
+pub fn State.save_part(edit self, customer: Name, month: YearMonth, part: Part) {
+  if @is_closed(month) { return }
+  match part {
+    :page(number, text) => @pages.put((customer, month, number), text)
+    :summary(summary) => @summaries.put((customer, month), summary)
+  }
+}
+
+pub fn State.summary(self, customer: Name, month: YearMonth) -> Summary? {
+  @summaries.get((customer, month))
+}
+
+// Returns a customer's statement for a closed month.
+pub fn State.closed_text(self, customer: Name, month: YearMonth) -> Text? {
+  var text = ""
+  for number in 0..(try @summary(customer, month)).page_count {
+    text.add(@pages.get((customer, month, number)) else panic("pages are saved before a summary"))
+  }
+
+  text
 }

@@ -4,6 +4,7 @@ import net
 import server/listener
 import server/rules
 import server/store
+import ./closing
 import ./protocol
 import ./queries
 import ./rejection { Rejection }
@@ -43,6 +44,10 @@ fn respond(line: [u8]) -> Text {
       receipt = database.change(rules.no_caller(), (state, _) => state.record(report))
       if receipt is :conflict { fail Rejection.conflict }
       "OK {receipt.name}\n"
+    }
+    :close(month) => {
+      closing.close(month)
+      "OK closed\n"
     }
     :query(query) => {
       now = Clock.now().seconds()

@@ -1,0 +1,49 @@
+// Closes a month. Events keep arriving meanwhile, and count from the next month.
+import time { YearMonth }
+import server/rules
+import server/store
+import ./calendar
+import ./events { Name }
+import ./state { database, Part, State, Summary }
+import ./statements
+
+// Together these keep a change to 16 MB, which is well under the store's limit.
+const page_size = 32 << 10
+const parts_per_change = 500
+
+// If this is interrupted, calling it again carries on with the statements that aren't saved yet.
+pub fn close(month: YearMonth) {
+  database.change(rules.no_caller(), (state, tx) => state.begin_closing(month, tx.now.seconds()))
+
+  var unsaved = List<(Name, Part)>()
+  for customer in store.read_state(database.state(), state => state.customers_in(month)) {
+    parts = store.read_state(database.state(), state => parts_to_save(state, customer, month))
+    for part in take parts {
+      unsaved.push((customer, part))
+      if unsaved.size == parts_per_change { save(month, replace(edit unsaved, [])) }
+    }
+  }
+
+  save(month, unsaved)
+  database.change(rules.no_caller(), (state, _) => state.finish_closing(month))
+}
+
+fn save(month: YearMonth, parts: [(Name, Part)]) {
+  database.change(rules.no_caller(), (state, _) => {
+    for (customer, part) in parts { state.save_part(customer, month, part) }
+  })
+}
+
+// Returns the parts of a customer's statement, in the order that they have to be saved.
+pub fn parts_to_save(state: State, customer: Name, month: YearMonth) -> List<Part> {
+  if state.summary(customer, month) is not none { return [] }
+
+  statement = statements.draw_up(state.basis(customer, month, calendar.period_of(month).until))
+  var parts = List<Part>()
+  for page in statement.text.bytes.chunks(page_size) {
+    parts.push(:page(parts.size, page.utf8() else panic("a statement is all ASCII")))
+  }
+
+  parts.push(:summary(Summary { charges: statement.charges, page_count: parts.size }))
+  parts
+}
