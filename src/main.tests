@@ -100,3 +100,61 @@ test "a month can't be closed until it has ended by the server's clock" {
     expect send("a", "CLOSE 2026-10") == "OK closed"
   })
 }
+
+// This stops the two workers of `start_web` after one of their two hours in October.
+const stop_web = "STOP acme e2 workers web 2026-10-31T23:00:00Z"
+
+// Returns the lines of a statement that charge for workers.
+fn worker_charges(customer: Str, month: Str) -> List<Text> {
+  reply = send("reader", "STATEMENT {customer} {month}")
+  reply.lines().filter(line => line.contains("{customer} 2026-10 workers")).map(line => Text(line))
+}
+
+const usage_until_midnight = "usage acme 2026-10 workers hours=4.0000 seconds=14400"
+const usage_until_stop = "usage acme 2026-10 workers hours=2.0000 seconds=7200"
+const credit = "adjustment acme 2026-10 workers hours=-2.0000 seconds=-7200 was=14400 now=7200"
+
+test "an event that races two closes counts once: on the statement, or as an adjustment" {
+  with_server(() => {
+    expect send("system", start_web) == "OK recorded"
+    requests = ["CLOSE 2026-10", stop_web, "CLOSE 2026-10"]
+    replies = simulate(only: [], () => tasks.map_index(3, i => send("client-{i}", requests[i])))
+    expect replies == ["OK closed", "OK recorded", "OK closed"]
+
+    charges = worker_charges("acme", "2026-10") + worker_charges("acme", "2026-11")
+    expect charges == [usage_until_stop] or charges == [usage_until_midnight, credit]
+  })
+}
+
+test "whatever fails, a close can be finished, and a statement that was seen closed stays so" {
+  with_server(() => {
+    expect send("system", start_web) == "OK recorded"
+    expect send("system", "START bolt e1 workers web 2026-10-31T23:00:00Z 1") == "OK recorded"
+    reply = simulate(() => send("staff", "CLOSE 2026-10"))
+
+    seen = send("reader", "STATEMENT acme 2026-10")
+    is_closed = seen.starts_with("OK 3 closed\n")
+    is_untouched = seen.starts_with("OK 3 draft\n")
+    expect is_closed or (reply != "OK closed" and (is_untouched or seen == "ERR closing"))
+
+    expect send("late system", stop_web) == "OK recorded"
+    expect send("other staff", "CLOSE 2026-10") == "OK closed"
+    if is_closed { expect send("reader", "STATEMENT acme 2026-10") == seen }
+
+    charges = worker_charges("acme", "2026-10") + worker_charges("acme", "2026-11")
+    expect charges == if is_untouched { [usage_until_stop] } else { [usage_until_midnight, credit] }
+    expect worker_charges("bolt", "2026-10")
+      == ["usage bolt 2026-10 workers hours=1.0000 seconds=3600"]
+  })
+}
+
+test "a closed statement survives a power failure" {
+  with_server(() => {
+    expect send("before", "{start_web}\nCLOSE 2026-10") == "OK recorded\nOK closed"
+    closed = send("before", "STATEMENT acme 2026-10")
+    power_loss()
+    start([])
+    expect send("after", stop_web) == "OK recorded"
+    expect send("after", "STATEMENT acme 2026-10") == closed
+  })
+}
