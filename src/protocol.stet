@@ -6,7 +6,11 @@ import ./rejection { Rejection }
 
 pub type Request = report(Report) | close(YearMonth) | query(Query)
 
-pub type Query = statement(customer: Name, month: YearMonth)
+pub type Query =
+  | statement(customer: Name, month: YearMonth)
+  | totals(month: YearMonth)
+  | event(customer: Name, id: Name)
+  | status
 
 pub fn parse(line: [u8]) -> Request {
   words = line.utf8_lossy().words().map(word => Text(word))
@@ -16,9 +20,16 @@ pub fn parse(line: [u8]) -> Request {
     ["STOP", _, _, _, _, _] => :report(parse_report(words, :stop))
     ["CLOSE", month] => :close(parse_month(month))
     ["STATEMENT", customer, month] => :query(:statement(parse_name(customer), parse_month(month)))
-    ["START" | "RESIZE" | "STOP" | "CLOSE" | "STATEMENT", ..] => fail Rejection.args
+    ["TOTALS", month] => :query(:totals(parse_month(month)))
+    ["EVENT", customer, id] => :query(:event(parse_name(customer), parse_name(id)))
+    ["STATUS"] => :query(:status)
+    [word, ..] if is_command(word) => fail Rejection.args
     else => fail Rejection.unknown
   }
+}
+
+fn is_command(word: Str) -> Bool {
+  word is "START" | "RESIZE" | "STOP" | "CLOSE" | "STATEMENT" | "TOTALS" | "EVENT" | "STATUS"
 }
 
 fn parse_report(words: [Text], action: Action) -> Report {

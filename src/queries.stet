@@ -1,7 +1,7 @@
 // The commands that only read.
 import time { YearMonth }
 import ./calendar { Second }
-import ./events { Name }
+import ./events { Name, Report }
 import ./protocol { Query }
 import ./rejection { Rejection }
 import ./state { State }
@@ -11,6 +11,17 @@ import ./statements
 pub fn run(state: State, query: Query, now: Second) -> Text {
   match query {
     :statement(customer, month) => statement(state, customer, month, now)
+    :totals(month) => totals(state, month, now)
+    :event(customer, id) => {
+      arrival = state.arrival(customer, id) else fail Rejection.missing
+      report = Report { customer, id, event: arrival.event }
+      "OK {arrival.open_month} {report.line()}\n"
+    }
+    :status => {
+      books = state.books()
+      closing = if books.is_closing() { " closing={books.unclosed}" } else { "" }
+      "OK first={books.first} open={books.open}{closing}\n"
+    }
   }
 }
 
@@ -23,6 +34,28 @@ fn statement(state: State, customer: Name, month: YearMonth, now: Second) -> Tex
 
   basis = state.basis(customer, month, draft_horizon(state, month, now))
   listing("draft", statements.draw_up(basis).text)
+}
+
+// Lists every customer's charges for a month, without their traces.
+fn totals(state: State, month: YearMonth, now: Second) -> Text {
+  if month < state.books().first { fail Rejection.missing }
+  draft_until: Second? = if state.is_closed(month) {
+    none
+  } else {
+    draft_horizon(state, month, now)
+  }
+
+  var text = ""
+  for customer in state.customers_in(month) {
+    charges = match draft_until {
+      some(horizon) => statements.draw_up(state.basis(customer, month, horizon)).charges
+      none => state.summary(customer, month)?.charges else panic("a close saves every statement")
+    }
+
+    for charge in charges { text.add(statements.charge_line(customer, month, charge)) }
+  }
+
+  listing(if draft_until is none { "closed" } else { "draft" }, text)
 }
 
 // Returns how far a month's drafts count.

@@ -101,3 +101,46 @@ test "a statement of several pages is saved just as its draft read" {
   expect state.summary("acme", october)?.page_count == 3
   expect send(edit state, "STATEMENT acme 2026-10") == draft.replace("draft", "closed")
 }
+
+test "the totals list each customer's charges, and a late customer doesn't join a closed month" {
+  var state = state_after([
+    "START bolt e1 seats team 2026-10-15T00:00:00Z 3",
+    "START acme e1 workers web 2026-10-31T20:00:00Z 1",
+  ])
+  lines = [
+    "usage acme 2026-10 workers hours=4.0000 seconds=14400",
+    "usage acme 2026-10 seats peak=0",
+    "usage bolt 2026-10 workers hours=0.0000 seconds=0",
+    "usage bolt 2026-10 seats peak=3",
+  ].join("\n")
+  expect send(edit state, "TOTALS 2026-10") == "OK 4 draft\n{lines}"
+
+  expect send(edit state, "CLOSE 2026-10") == "OK closed"
+  expect send(edit state, "START cog e1 seats ann 2026-10-15T00:00:00Z 1") == "OK recorded"
+  expect send(edit state, "TOTALS 2026-10") == "OK 4 closed\n{lines}"
+  expect send(edit state, "TOTALS 2026-11").contains("\nadjustment cog 2026-10 seats peak=1 ")
+  expect send(edit state, "TOTALS 2026-09") == "ERR missing"
+  expect send(edit state, "TOTALS 2027-02") == "ERR early"
+}
+
+test "an event can be looked up, with the month that was open when it came" {
+  var state =
+    state_after(["CLOSE 2026-10", "RESIZE acme e1 workers web 2026-10-15T02:00:00+02:00 3"])
+  expect send(edit state, "EVENT acme e1")
+    == "OK 2026-11 RESIZE acme e1 workers web 2026-10-15T00:00:00Z 3"
+  expect send(edit state, "EVENT bolt e1") == "ERR missing"
+}
+
+test "the status shows a close that isn't finished, during which there are no drafts" {
+  var state = state_after(["START acme e1 workers web 2026-10-31T20:00:00Z 1"])
+  expect send(edit state, "STATUS") == "OK first=2026-10 open=2026-10"
+
+  state.begin_closing(october, calendar.period_of(october).until)
+  expect send(edit state, "STATUS") == "OK first=2026-10 open=2026-11 closing=2026-10"
+  for request in ["STATEMENT acme 2026-10", "STATEMENT acme 2026-11", "TOTALS 2026-11"] {
+    expect send(edit state, request) == "ERR closing"
+  }
+
+  expect send(edit state, "CLOSE 2026-10") == "OK closed"
+  expect send(edit state, "STATUS") == "OK first=2026-10 open=2026-11"
+}

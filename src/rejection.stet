@@ -4,7 +4,7 @@ pub type Rejection =
   | args      // It has the wrong number of arguments.
   | bad       // An argument is malformed or out of range.
   | conflict  // The customer has a different event with that id.
-  | missing   // The month is before the first, or the customer has no statement for it.
+  | missing   // There's no such event or statement, or the month is before the first.
   | early     // The month hasn't begun, or can't be closed because it hasn't ended.
   | order     // An earlier month has to be closed first.
   | closing   // There are no drafts until the close that has begun is finished.

@@ -9,7 +9,7 @@ import ./events { Event, Name, Report }
 import ./statements { Basis }
 
 // An event, and the month that was open when it arrived.
-data Arrival { event: Event, open_month: YearMonth }
+pub data Arrival { event: Event, open_month: YearMonth }
 
 // A customer has a statement for each month from the one that was open at their first event.
 data Customer { since: YearMonth }
@@ -101,6 +101,8 @@ pub fn State.record(edit self, report: Report) -> Receipt {
 
   :recorded
 }
+
+pub fn State.arrival(self, customer: Name, id: Name) -> Arrival? { @events.get((customer, id)) }
 
 // ## Statements
 
