@@ -1,39 +1,6 @@
-import ./closing
-import ./protocol
+import ./helpers { send, state_after }
 
 const october = YearMonth { year: 2026, month: 10 }
-
-// Handles a request as talk.stet does, but without a disk, on the sixth of January 2027.
-fn send(edit state: State, line: Str) -> Text {
-  now = calendar.parse_second("2027-01-06T00:00:00Z") else panic("that's a time")
-  reply = match protocol.parse(line) {
-    :report(report) => "OK {state.record(report).name}"
-    :close(month) => {
-      state.begin_closing(month, now)
-      for customer in state.customers_in(month) {
-        for part in closing.parts_to_save(state, customer, month) {
-          state.save_part(customer, month, part)
-        }
-      }
-
-      state.finish_closing(month)
-      "OK closed"
-    }
-    :query(query) => run(state, query, now)
-  } catch e {
-    return "ERR {e.name}"
-  }
-
-  reply.trim_end()
-}
-
-fn state_after(lines: [Str]) -> State {
-  var state = State.new()
-  _ = state.begin(october)
-  for line in lines { expect send(edit state, line).starts_with("OK") }
-
-  state
-}
 
 test "a draft has only its own customer's usage, in its own month" {
   var state = state_after([

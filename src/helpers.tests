@@ -1,0 +1,38 @@
+import time { YearMonth }
+import ./calendar
+import ./closing
+import ./protocol
+import ./queries
+import ./state { State }
+
+// Handles a request as talk.stet does, but without a disk, on the sixth of January 2027.
+pub fn send(edit state: State, line: Str) -> Text {
+  now = calendar.parse_second("2027-01-06T00:00:00Z") else panic("that's a time")
+  reply = match protocol.parse(line) {
+    :report(report) => "OK {state.record(report).name}"
+    :close(month) => {
+      state.begin_closing(month, now)
+      for customer in state.customers_in(month) {
+        for part in closing.parts_to_save(state, customer, month) {
+          state.save_part(customer, month, part)
+        }
+      }
+
+      state.finish_closing(month)
+      "OK closed"
+    }
+    :query(query) => queries.run(state, query, now)
+  } catch e {
+    return "ERR {e.name}"
+  }
+
+  reply.trim_end()
+}
+
+pub fn state_after(lines: [Str]) -> State {
+  var state = State.new()
+  _ = state.begin(YearMonth { year: 2026, month: 10 })
+  for line in lines { expect send(edit state, line).starts_with("OK") }
+
+  state
+}
