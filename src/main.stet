@@ -1,6 +1,7 @@
 // meter --listen HOST:PORT --first-month YYYY-MM [--data DIR]
 //
 // Collects start, resize and stop reports, and turns them into monthly statements.
+// REPORTER_TOKENS and STAFF_TOKENS each hold name:token pairs, separated by commas.
 import cli
 import net
 import system
@@ -11,6 +12,7 @@ import server/listener
 import server/rules
 import server/saved_state
 import server/saved_state_disk
+import ./access
 import ./state { database }
 import ./talk
 
@@ -20,13 +22,13 @@ data Options is cli.Cli {
   data: cli.File?,         // the folder that holds the events and statements (data by default)
 }
 
-fn run_listener(address: net.Address) {
+fn run_listener(address: net.Address, tokens: access.Tokens) {
   has_listened = listener.serve(
     address.host,
     address.port,
     talk.options,
     port => Console.line("listening on {address.line_with_port(port)}"),
-    connection => talk.handle_connection(edit connection),
+    connection => talk.handle_connection(edit connection, tokens),
     talk.send_goodbye,
   )
   if not has_listened { tasks.quit(1) }
@@ -35,6 +37,7 @@ fn run_listener(address: net.Address) {
 fn main() {
   system.private_file_modes()  // so that this machine's other users can't read what it saves
   options = cli.read<Options>("meter")
+  tokens = access.read_tokens()
   data: Path = options.data?.path() else "data"
   with saved_state.Store = saved_state_disk.open_in(database, data) {
     first_month = database.change(rules.no_caller(), (state, _) => state.begin(options.first_month))
@@ -42,6 +45,6 @@ fn main() {
       fail config.exit_error(2, "--first-month has to be {first_month}, where this data begins")
     }
 
-    database.upkeep().run(() => run_listener(options.listen))
+    database.upkeep().run(() => run_listener(options.listen, tokens))
   }
 }

@@ -1,13 +1,24 @@
 // These tests run the real main on a simulated network, disk and clock.
 import tasks
 import time
-import server/scenarios { checkpoint, move_clock, power_loss, set_disk_fault, start, write_bytes }
+import server/scenarios {
+  checkpoint, close, move_clock, power_loss, set_disk_fault, start, write_bytes,
+}
 
 with scenarios
 
 // Runs a scenario against a server that bills from October 2026, on the sixth of January 2027.
 fn with_server(scenario: fn()) {
-  scenarios.run(main, settings: ["--listen", "127.0.0.1:8090", "--first-month", "2026-10"], () => {
+  settings = [
+    "--listen",
+    "127.0.0.1:8090",
+    "--first-month",
+    "2026-10",
+    "REPORTER_TOKENS=fleet:reporter-0123456789abcdef",
+    "STAFF_TOKENS=ann:staff-0123456789abcdef",
+  ]
+
+  scenarios.run(main, settings: settings, () => {
     set_clock("2027-01-06T00:00:00Z")
     scenario()
   })
@@ -18,67 +29,75 @@ fn set_clock(to: Str) {
   move_clock(moment - Moment.from_ms(checkpoint().at))
 }
 
-// Sends lines on the named connection, which stays open. Returns the reply, which is empty if
-// there wasn't one.
+// Sends lines on a new connection, and returns the reply, which is empty if there wasn't one. The
+// connection signs in first, in the role that its name begins with.
 fn send(connection: Str, lines: Str) -> Text {
-  write_bytes(connection, "{lines}\n", 10s).bytes().utf8_lossy().trim_end()
+  (role, _) = connection.cut(' ')
+  _ = write_bytes(connection, sign_in(role), 10s)
+  reply = write_bytes(connection, "{lines}\n", 10s)
+  close(connection)
+  reply.bytes().utf8_lossy().trim_end()
 }
+
+fn sign_in(role: Str) -> Text { "AUTH {role} {role}-0123456789abcdef\n" }
 
 const start_web = "START acme e1 workers web 2026-10-31T22:00:00Z 2"
 
 test "an event is recorded once, and its id can't be reused for another" {
   with_server(() => {
-    expect send("a", start_web) == "OK recorded"
-    expect send("b", start_web) == "OK duplicate"
-    expect send("b", "START acme e1 workers web 2026-10-31T23:00:00+01:00 2") == "OK duplicate"
-    expect send("b", "START acme e1 workers web 2026-10-31T22:00:00Z 3") == "ERR conflict"
-    expect send("b", "START bolt e1 workers web 2026-10-31T22:00:00Z 3") == "OK recorded"
+    expect send("reporter", start_web) == "OK recorded"
+    expect send("reporter", start_web) == "OK duplicate"
+    expect send("reporter", "START acme e1 workers web 2026-10-31T23:00:00+01:00 2")
+      == "OK duplicate"
+    expect send("reporter", "START acme e1 workers web 2026-10-31T22:00:00Z 3") == "ERR conflict"
+    expect send("reporter", "START bolt e1 workers web 2026-10-31T22:00:00Z 3") == "OK recorded"
   })
 }
 
 test "when several systems send one event at once, just one records it" {
   with_server(() => {
-    replies = simulate(only: [], () => tasks.map_index(3, i => send("system-{i}", start_web)))
+    replies = simulate(only: [], () => tasks.map_index(3, i => send("reporter {i}", start_web)))
     expect replies.sorted() == ["OK duplicate", "OK duplicate", "OK recorded"]
   })
 }
 
 test "whatever fails, an acknowledged event is kept" {
   with_server(() => {
-    reply = simulate(() => send("before", start_web))
-    again = send("after", start_web)
+    reply = simulate(() => send("reporter", start_web))
+    again = send("reporter", start_web)
     expect again == "OK duplicate" or (again == "OK recorded" and reply != "OK recorded")
 
     power_loss()
     start([])
-    expect send("last", start_web) == "OK duplicate"
+    expect send("reporter", start_web) == "OK duplicate"
   })
 }
 
 test "an event that can't be saved isn't acknowledged" {
   with_server(() => {
     set_disk_fault(:full)
-    expect send("a", start_web) == "ERR down"
+    expect send("reporter", start_web) == "ERR down"
     set_disk_fault(:ok)
-    expect send("b", start_web) == "OK recorded"
+    expect send("reporter", start_web) == "OK recorded"
   })
 }
 
 test "a line that isn't a command closes the connection, and the lines after it aren't run" {
   with_server(() => {
     (line, goodbye) = each(("HELLO", "ERR unknown\n"), ("x".repeat(2_000), "ERR long\n"))
+    _ = write_bytes("stranger", sign_in("reporter"), 1s)
     reply = write_bytes("stranger", "{line}\n{start_web}\n", 1s)
     expect reply.bytes() == goodbye
     expect reply.is_closed()
-    expect send("a", start_web) == "OK recorded"
+    expect send("reporter", start_web) == "OK recorded"
   })
 }
 
 test "a draft counts a running resource up to the server's own time" {
   with_server(() => {
-    expect send("a", start_web) == "OK recorded"
+    expect send("reporter", start_web) == "OK recorded"
     set_clock("2027-01-01T03:00:00Z")
-    expect send("a", "STATEMENT acme 2027-01").lines()[..2]
+    expect send("staff", "STATEMENT acme 2027-01").lines()[..2]
       == ["OK 3 draft", "usage acme 2027-01 workers hours=6.0000 seconds=21600"]
   })
 }
@@ -95,9 +114,9 @@ test "the first month can't be changed" {
 test "a month can't be closed until it has ended by the server's clock" {
   with_server(() => {
     set_clock("2026-10-31T23:59:00Z")
-    expect send("a", "CLOSE 2026-10") == "ERR early"
+    expect send("staff", "CLOSE 2026-10") == "ERR early"
     set_clock("2026-11-01T00:00:00Z")
-    expect send("a", "CLOSE 2026-10") == "OK closed"
+    expect send("staff", "CLOSE 2026-10") == "OK closed"
   })
 }
 
@@ -106,7 +125,7 @@ const stop_web = "STOP acme e2 workers web 2026-10-31T23:00:00Z"
 
 // Returns the lines of a statement that charge for workers.
 fn worker_charges(customer: Str, month: Str) -> List<Text> {
-  reply = send("reader", "STATEMENT {customer} {month}")
+  reply = send("staff", "STATEMENT {customer} {month}")
   reply.lines().filter(line => line.contains("{customer} 2026-10 workers")).map(line => Text(line))
 }
 
@@ -116,9 +135,9 @@ const credit = "adjustment acme 2026-10 workers hours=-2.0000 seconds=-7200 was=
 
 test "an event that races two closes counts once: on the statement, or as an adjustment" {
   with_server(() => {
-    expect send("system", start_web) == "OK recorded"
-    requests = ["CLOSE 2026-10", stop_web, "CLOSE 2026-10"]
-    replies = simulate(only: [], () => tasks.map_index(3, i => send("client-{i}", requests[i])))
+    expect send("reporter", start_web) == "OK recorded"
+    requests = [("staff 1", "CLOSE 2026-10"), ("reporter", stop_web), ("staff 2", "CLOSE 2026-10")]
+    replies = simulate(only: [], () => tasks.map(requests, ((name, line)) => send(name, line)))
     expect replies == ["OK closed", "OK recorded", "OK closed"]
 
     charges = worker_charges("acme", "2026-10") + worker_charges("acme", "2026-11")
@@ -128,18 +147,18 @@ test "an event that races two closes counts once: on the statement, or as an adj
 
 test "whatever fails, a close can be finished, and a statement that was seen closed stays so" {
   with_server(() => {
-    expect send("system", start_web) == "OK recorded"
-    expect send("system", "START bolt e1 workers web 2026-10-31T23:00:00Z 1") == "OK recorded"
+    expect send("reporter", start_web) == "OK recorded"
+    expect send("reporter", "START bolt e1 workers web 2026-10-31T23:00:00Z 1") == "OK recorded"
     reply = simulate(() => send("staff", "CLOSE 2026-10"))
 
-    seen = send("reader", "STATEMENT acme 2026-10")
+    seen = send("staff", "STATEMENT acme 2026-10")
     is_closed = seen.starts_with("OK 3 closed\n")
     is_untouched = seen.starts_with("OK 3 draft\n")
     expect is_closed or (reply != "OK closed" and (is_untouched or seen == "ERR closing"))
 
-    expect send("late system", stop_web) == "OK recorded"
-    expect send("other staff", "CLOSE 2026-10") == "OK closed"
-    if is_closed { expect send("reader", "STATEMENT acme 2026-10") == seen }
+    expect send("reporter", stop_web) == "OK recorded"
+    expect send("staff", "CLOSE 2026-10") == "OK closed"
+    if is_closed { expect send("staff", "STATEMENT acme 2026-10") == seen }
 
     charges = worker_charges("acme", "2026-10") + worker_charges("acme", "2026-11")
     expect charges == if is_untouched { [usage_until_stop] } else { [usage_until_midnight, credit] }
@@ -150,11 +169,38 @@ test "whatever fails, a close can be finished, and a statement that was seen clo
 
 test "a closed statement survives a power failure" {
   with_server(() => {
-    expect send("before", "{start_web}\nCLOSE 2026-10") == "OK recorded\nOK closed"
-    closed = send("before", "STATEMENT acme 2026-10")
+    expect send("reporter", start_web) == "OK recorded"
+    expect send("staff", "CLOSE 2026-10") == "OK closed"
+    closed = send("staff", "STATEMENT acme 2026-10")
     power_loss()
     start([])
-    expect send("after", stop_web) == "OK recorded"
-    expect send("after", "STATEMENT acme 2026-10") == closed
+    expect send("reporter", stop_web) == "OK recorded"
+    expect send("staff", "STATEMENT acme 2026-10") == closed
+  })
+}
+
+test "a client that doesn't sign in first is turned away" {
+  with_server(() => {
+    greeting = each("", "AUTH staff wrong\n", "AUTH staff reporter-0123456789abcdef\n", "AUTH\n")
+    reply = write_bytes("stranger", "{greeting}CLOSE 2026-10\nCLOSE 2026-10\n", 10s)
+    expect reply.bytes() == "ERR auth\n"
+    expect reply.is_closed()
+    expect send("staff", "STATUS") == "OK first=2026-10 open=2026-10"
+  })
+}
+
+test "a reporter can only report, and staff can't" {
+  with_server(() => {
+    expect send("staff", start_web) == "ERR denied"
+    expect send("reporter", start_web) == "OK recorded"
+    for line in [
+      "CLOSE 2026-10",
+      "STATEMENT acme 2026-10",
+      "TOTALS 2026-10",
+      "EVENT acme e1",
+      "STATUS",
+    ] {
+      expect send("reporter", line) == "ERR denied"
+    }
   })
 }

@@ -4,6 +4,7 @@ import net
 import server/listener
 import server/rules
 import server/store
+import ./access { Role, Tokens }
 import ./closing
 import ./protocol
 import ./queries
@@ -18,11 +19,17 @@ pub const options: listener.Options = listener.Options {
   shutdown_timeout: 4s,
 }
 
-pub fn handle_connection(edit connection: listener.Connection) {
+pub fn handle_connection(edit connection: listener.Connection, tokens: Tokens) {
+  connection.mark_idle()  // A shutdown doesn't wait for a connection that is between requests.
+  greeting = connection.read_line(max_line_size)
+  role =
+    access.sign_in(connection.socket, greeting, tokens) else return connection.send("ERR auth\n")
+  connection.send("OK {role.name}\n")
+
   loop {
-    connection.mark_idle()  // A shutdown doesn't wait for a connection that is between requests.
+    connection.mark_idle()
     line = connection.read_line(max_line_size)
-    reply = respond(line) catch e {
+    reply = respond(role, line) catch e {
       match e {
         // The client may be speaking another protocol, so its later lines mustn't run as commands.
         Rejection(:unknown) => return connection.send("ERR unknown\n")
@@ -38,8 +45,11 @@ pub fn handle_connection(edit connection: listener.Connection) {
   }
 }
 
-fn respond(line: [u8]) -> Text {
-  match protocol.parse(line) {
+fn respond(role: Role, line: [u8]) -> Text {
+  request = protocol.parse(line)
+  if not access.may(role, request) { fail Rejection.denied }
+
+  match request {
     :report(report) => {
       receipt = database.change(rules.no_caller(), (state, _) => state.record(report))
       if receipt is :conflict { fail Rejection.conflict }
