@@ -204,3 +204,29 @@ test "a reporter can only report, and staff can't" {
     }
   })
 }
+
+test "each line of a stream gets its own reply, in order" {
+  with_server(() => {
+    stream = [
+      (start_web, "OK recorded"),
+      (start_web, "OK duplicate"),
+      ("STOP acme e1 workers web 2026-10-31T23:00:00Z", "ERR conflict"),
+      ("STOP acme e2 workers web noon", "ERR bad"),
+      (stop_web, "OK recorded"),
+      ("CLOSE 2026-10", "ERR denied"),
+      (stop_web, "OK duplicate"),
+      ("{stop_web}{" ".repeat(2_000)}", "ERR long"),
+    ]
+
+    reply = send("reporter", stream.map(pair => pair.0).join(each("\n", "\r\n")))
+    expect reply == stream.map(pair => pair.1).join("\n")
+  })
+}
+
+test "a report that's cut off by the end of its connection isn't recorded" {
+  with_server(() => {
+    _ = write_bytes("cut", "{sign_in("reporter")}{stop_web}\n{start_web}", 1s)
+    close("cut")
+    expect send("reporter", "{stop_web}\n{start_web}0") == "OK duplicate\nOK recorded"
+  })
+}

@@ -6,12 +6,14 @@ import server/rules
 import server/store
 import ./access { Role, Tokens }
 import ./closing
+import ./events { Report }
 import ./protocol
 import ./queries
 import ./rejection { Rejection }
 import ./state { database }
 
 const max_line_size = 1_024
+const max_reports_per_change = 1_000
 
 pub const options: listener.Options = listener.Options {
   idle_timeout: 10m,
@@ -29,7 +31,7 @@ pub fn handle_connection(edit connection: listener.Connection, tokens: Tokens) {
   loop {
     connection.mark_idle()
     line = connection.read_line(max_line_size)
-    reply = respond(role, line) catch e {
+    reply = respond(edit connection, role, line) catch e {
       match e {
         // The client may be speaking another protocol, so its later lines mustn't run as commands.
         Rejection(:unknown) => return connection.send("ERR unknown\n")
@@ -45,16 +47,12 @@ pub fn handle_connection(edit connection: listener.Connection, tokens: Tokens) {
   }
 }
 
-fn respond(role: Role, line: [u8]) -> Text {
+fn respond(edit connection: listener.Connection, role: Role, line: [u8]) -> Text {
   request = protocol.parse(line)
   if not access.may(role, request) { fail Rejection.denied }
 
   match request {
-    :report(report) => {
-      receipt = database.change(rules.no_caller(), (state, _) => state.record(report))
-      if receipt is :conflict { fail Rejection.conflict }
-      "OK {receipt.name}\n"
-    }
+    :report(report) => record([report] + take_waiting_reports(edit connection))
     :close(month) => {
       closing.close(month)
       "OK closed\n"
@@ -64,6 +62,37 @@ fn respond(role: Role, line: [u8]) -> Text {
       store.read_state(database.state(), state => queries.run(state, query, now))
     }
   }
+}
+
+// Takes the reports that have already arrived, up to the first line that's anything else, so that a
+// stream doesn't wait for the disk once for each.
+fn take_waiting_reports(edit connection: listener.Connection) -> List<Report> {
+  var reports = List<Report>()
+  while reports.size + 1 < max_reports_per_change {
+    end = connection.buffered().first_items(max_line_size).find('\n') else break
+    request = protocol.parse(connection.buffered()[..end]) catch _ { break }
+    :report(report) = request else break
+    reports.push(report)
+    connection.skip(end + 1)
+  }
+
+  reports
+}
+
+// Returns a line for each report.
+fn record(reports: [Report]) -> Text {
+  receipts =
+    database.change(rules.no_caller(), (state, _) => reports.map(report => state.record(report)))
+  var replies = ""
+  for receipt in receipts {
+    replies.add(match receipt {
+      :recorded => "OK recorded\n"
+      :duplicate => "OK duplicate\n"
+      :conflict => "ERR conflict\n"
+    })
+  }
+
+  replies
 }
 
 pub fn send_goodbye(socket: net.Conn, reason: listener.EndReason) {
