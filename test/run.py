@@ -1,0 +1,154 @@
+#!/usr/bin/env python3
+"""Runs the built server at size, over real sockets. EVENTS sets how many events it's sent.
+
+Half of the events belong to one customer, and the rest are spread over many. Four systems stream
+them in a random order, and a tenth of them only arrive after January has been closed.
+"""
+import collections
+import os
+import random
+import socket
+import subprocess
+import time
+from concurrent.futures import ThreadPoolExecutor
+
+PORT = int(os.environ["PORT"])
+EVENTS = int(os.environ.get("EVENTS", 100_000))
+JANUARY, FEBRUARY, MARCH = 1735689600, 1738368000, 1740787200  # of 2025
+MONTHS = {"2025-01": (JANUARY, FEBRUARY), "2025-02": (FEBRUARY, MARCH)}
+
+
+def token(role):
+    return f"{role}-0123456789abcdef"
+
+
+def start_server():
+    tokens = {"REPORTER_TOKENS": "fleet:" + token("reporter"), "STAFF_TOKENS": "ann:" + token("staff")}
+    command = [os.environ["PROGRAM"], "--listen", f"127.0.0.1:{PORT}", "--first-month", "2025-01"]
+    server = subprocess.Popen(command, env=os.environ | tokens, stdout=subprocess.PIPE)
+    assert server.stdout.readline().startswith(b"listening")
+    return server
+
+
+def connect(role):
+    connection = socket.create_connection(("127.0.0.1", PORT), timeout=300)
+    replies = connection.makefile()
+    connection.sendall(f"AUTH {role} {token(role)}\n".encode())
+    assert replies.readline() == f"OK {role}\n"
+    return connection, replies
+
+
+def stream(lines):
+    connection, replies = connect("reporter")
+    with ThreadPoolExecutor(1) as sender:
+        sender.submit(connection.sendall, "".join(lines).encode())
+        return collections.Counter(replies.readline() for _ in lines)
+
+
+def ask(request):
+    began = time.time()
+    connection, replies = connect("staff")
+    connection.sendall(f"{request}\n".encode())
+    head = replies.readline().split()
+    assert head[0] == "OK", (request, head)
+    lines = [replies.readline() for _ in range(int(head[1]) if head[1].isdigit() else 0)]
+    print(f"{request}: {len(lines)} lines in {time.time() - began:.1f} s")
+    return lines
+
+
+def make_lives(rng):
+    """Returns (customer, meter, start, stop, size) for each resource. They begin and end on the hour."""
+    lives = []
+    for number in range(EVENTS // 2):
+        customer = "big" if number % 2 else f"c{rng.randrange(EVENTS // 100)}"
+        start = JANUARY + 3600 * rng.randrange(-100, 1000)
+        stop = start + 3600 * rng.randrange(1, 500)
+        lives.append((customer, rng.choice(["workers", "seats"]), start, stop, rng.randrange(1_000_001)))
+    return lives
+
+
+def make_lines(lives):
+    def stamp(second):
+        return time.strftime("%Y-%m-%dT%H:%M:%SZ", time.gmtime(second))
+
+    for number, (customer, meter, start, stop, size) in enumerate(lives):
+        yield f"START {customer} a{number} {meter} r{number} {stamp(start)} {size}\n"
+        yield f"STOP {customer} z{number} {meter} r{number} {stamp(stop)}\n"
+
+
+def timely_quantities(lives):
+    quantities, seat_changes = collections.Counter(), collections.defaultdict(list)
+    for customer, meter, start, stop, size in lives:
+        for month, (first, last) in MONTHS.items():
+            begin, end = max(start, first), min(stop, last)
+            if begin < end and meter == "workers":
+                quantities[customer, month, meter] += size * (end - begin)
+            elif begin < end:
+                seat_changes[customer, month, meter] += [(begin, size), (end, -size)]
+    for key, changes in seat_changes.items():
+        in_use = 0
+        for _, change in sorted(changes):
+            in_use += change
+            quantities[key] = max(quantities[key], in_use)
+    return quantities
+
+
+def billed_quantities(lines):
+    quantities = collections.Counter()
+    for line in lines:
+        _, customer, month, meter, *rest = line.split()
+        fields = dict(field.split("=") for field in rest)
+        quantities[customer, month, meter] += int(fields["seconds" if meter == "workers" else "peak"])
+    return quantities
+
+
+def close_while_reporting(month, line):
+    with ThreadPoolExecutor(1) as staff:
+        closing, longest = staff.submit(ask, f"CLOSE {month}"), 0
+        while not closing.done():
+            began = time.time()
+            assert stream([line]) == {"OK duplicate\n": 1}
+            longest = max(longest, time.time() - began)
+            time.sleep(0.05)
+        closing.result()
+    print(f"meanwhile a report waited {longest:.2f} s at most")
+
+
+def main():
+    rng = random.Random(1)
+    lives = make_lives(rng)
+    lines = list(make_lines(lives))
+    rng.shuffle(lines)
+    late, timely = lines[: len(lines) // 10], lines[len(lines) // 10 :]
+
+    server = start_server()
+    try:
+        began = time.time()
+        with ThreadPoolExecutor(4) as systems:
+            replies = sum(systems.map(stream, [timely[n::4] for n in range(4)]), collections.Counter())
+        assert replies == {"OK recorded\n": len(timely)}, replies
+        print(f"{len(timely)} events in {time.time() - began:.1f} s")
+
+        ask("TOTALS 2025-01")
+        close_while_reporting("2025-01", timely[0])
+        january = ask("STATEMENT big 2025-01")
+
+        server.kill()
+        server.wait()
+        server = start_server()
+        replies = stream(late + timely[:1000])
+        assert replies == {"OK recorded\n": len(late), "OK duplicate\n": 1000}, replies
+
+        draft = ask("STATEMENT big 2025-02")
+        close_while_reporting("2025-02", timely[0])
+        assert ask("STATEMENT big 2025-02") == draft
+        assert ask("STATEMENT big 2025-01") == january
+        assert billed_quantities(ask("TOTALS 2025-01") + ask("TOTALS 2025-02")) == timely_quantities(lives)
+
+        server.terminate()
+        assert server.wait(10) == 0
+    finally:
+        server.kill()
+
+
+main()
