@@ -1,7 +1,7 @@
 // Decides what a statement charges: its own month's usage, and an adjustment for each earlier month
 // whose usage has turned out to differ from what was billed.
 import time { YearMonth }
-import ./calendar
+import ./calendar { Second }
 import ./events { Meter }
 import ./lifetimes { Span }
 import ./usage { Quantity }
@@ -19,23 +19,83 @@ pub fn charges(
   since: YearMonth,
   month: YearMonth,
 ) -> List<Charge> {
+  // With these charges, each month has been billed exactly what the spans measure in it.
+  claim every each_month: YearMonth {
+    if since <= each_month <= month {
+      total(earlier, each_month, meter) + total(result, each_month, meter)
+        == used(spans, each_month, meter)
+    }
+  }
+
+  // Nothing else is charged, and no adjustment is empty.
+  claim every charge in result {
+    charge.meter == meter
+      and since <= charge.month <= month
+      and (charge.month == month or charge.now != charge.was)
+  }
+
   var due = List<Charge>()
-  for each_month in since.through(month) {
+  for offset in 0..since.months_until(month) + 1 {
+    invariant every charge in due {
+      charge.meter == meter
+        and 0 <= since.months_until(charge.month) < offset
+        and (charge.month == month or charge.now != charge.was)
+    }
+
+    invariant every other: YearMonth {
+      if 0 <= since.months_until(other) < offset {
+        total(earlier, other, meter) + total(due, other, meter) == used(spans, other, meter)
+      } else {
+        total(due, other, meter) == 0
+      }
+    }
+
+    each_month = since.plus_months(offset) else panic("it's no later than `month`")
     was = billed(earlier, each_month, meter)
-    now = usage.measure(usage.within(spans, calendar.period_of(each_month)), meter)
+    now = used(spans, each_month, meter)
     if now != was or each_month == month { due.push(Charge { month: each_month, meter, was, now }) }
   }
 
   due
 }
 
-fn billed(charged: [Charge], month: YearMonth, meter: Meter) -> Quantity {
-  var total: Quantity = 0
-  for charge in charged {
-    if charge.month == month and charge.meter == meter { total += charge.now - charge.was }
+fn used(spans: [Span], month: YearMonth, meter: Meter) -> Quantity {
+  spec period = calendar.period_of(month)
+
+  // Workers are billed for just the seconds that fall in the month.
+  claim if meter is :workers { result == spans.sum(span => usage.seconds_in(span, period)) }
+
+  // Seats are billed for the most that were in use at one of the month's instants.
+  claim if meter is :seats {
+    every instant: Second {
+      if period.from <= instant < period.until { usage.in_use(spans, instant) <= result }
+    }
   }
 
-  total
+  claim if meter is :seats and result != 0 {
+    any instant: Second {
+      period.from <= instant < period.until and usage.in_use(spans, instant) == result
+    }
+  }
+
+  usage.measure(usage.within(spans, calendar.period_of(month)), meter)
+}
+
+spec fn total(charged: [Charge], month: YearMonth, meter: Meter) -> Int {
+  charged.sum(charge => {
+    if charge.month == month and charge.meter == meter { charge.now - charge.was } else { 0 }
+  })
+}
+
+fn billed(charged: [Charge], month: YearMonth, meter: Meter) -> Quantity {
+  claim result == total(charged, month, meter)
+
+  var sum: Quantity = 0
+  for charge in charged {
+    if charge.month == month and charge.meter == meter { sum += charge.now - charge.was }
+  }
+
+  sum
 }
 
 // Hours are shown to four places, which is enough to tell any two counts of seconds apart.

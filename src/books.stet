@@ -25,6 +25,13 @@ pub fn Books.is_closing(self) -> Bool { @open != @unclosed }
 // Fixes which events the month's statements will count. It does nothing if that's been done, so a
 // close that was interrupted can be asked for again.
 pub fn Books.begin_closing(edit self, month: YearMonth, now: Second) {
+  // Nothing is cut off from a month until it's over and the months before it are closed.
+  claim if @open != old @open {
+    month == old @unclosed
+      and month.months_until(@open) == 1
+      and now >= calendar.period_of(month).until
+  }
+
   if month < @first { fail Rejection.missing }
   if month < @open { return }
   if now < calendar.period_of(month).until { fail Rejection.early }

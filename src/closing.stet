@@ -29,9 +29,7 @@ pub fn close(month: YearMonth) {
 }
 
 fn save(month: YearMonth, parts: [(Name, Part)]) {
-  database.change(rules.no_caller(), (state, _) => {
-    for (customer, part) in parts { state.save_part(customer, month, part) }
-  })
+  database.change(rules.no_caller(), (state, _) => state.save_parts(month, parts))
 }
 
 // Returns the parts of a customer's statement, in the order that they have to be saved.

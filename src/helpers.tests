@@ -13,9 +13,8 @@ pub fn send(edit state: State, line: Str) -> Text {
     :close(month) => {
       state.begin_closing(month, now)
       for customer in state.customers_in(month) {
-        for part in closing.parts_to_save(state, customer, month) {
-          state.save_part(customer, month, part)
-        }
+        parts = closing.parts_to_save(state, customer, month)
+        state.save_parts(month, parts.map(part => (customer, part)))
       }
 
       state.finish_closing(month)

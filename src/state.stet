@@ -36,13 +36,17 @@ pub fn State.new() -> State { State {} }
 pub State is saved_state.Stored {
   fn rules(before: State, after: State, edit tx: saved_state.Tx) {
     events_are_fixed = after.events.all_old_rows(before.events, _ => false)
-    tx.guard_rule("an event is never changed or removed", events_are_fixed)
+    kept_events_are_fixed = tx.keeps_rule("an event is never changed or removed", events_are_fixed)
+    proved require kept_events_are_fixed
 
-    statements_are_fixed = after.summaries.all_changes(
-      before.summaries,
-      (key, _, _) => not before.is_closed(key.1),
-    ) and after.pages.all_changes(before.pages, (key, _, _) => not before.is_closed(key.1))
-    tx.guard_rule("a closed month's statements never change", statements_are_fixed)
+    summaries_are_fixed =
+      after.summaries.all_changes(before.summaries, (key, _, _) => not before.is_closed(key.1))
+    pages_are_fixed =
+      after.pages.all_changes(before.pages, (key, _, _) => not before.is_closed(key.1))
+    statements_are_fixed = summaries_are_fixed and pages_are_fixed
+    kept_statements_are_fixed =
+      tx.keeps_rule("a closed month's statements never change", statements_are_fixed)
+    proved require kept_statements_are_fixed
 
     stays_closed = match (before.saved_books, after.saved_books) {
       (none, _) => true
@@ -51,7 +55,8 @@ pub State is saved_state.Stored {
       (some(_), none) => false
     }
 
-    tx.guard_rule("a closed month is never reopened", stays_closed)
+    kept_stays_closed = tx.keeps_rule("a closed month is never reopened", stays_closed)
+    proved require kept_stays_closed
   }
 }
 
@@ -88,9 +93,17 @@ pub fn State.finish_closing(edit self, month: YearMonth) {
 pub type Receipt = recorded | duplicate | conflict
 
 pub fn State.record(edit self, report: Report) -> Receipt {
+  spec id = (report.customer, report.id)
+  spec known = (old @events).row(id)
+
+  // An id is recorded the first time that it's seen, and a repeat changes nothing.
+  claim (result is :recorded) == (known is none)
+  claim if result is not :recorded { identical(self, old self) }
+  claim (result is not :conflict) == (@events.row(id)?.event == report.event)
+
   key = (report.customer, report.id)
-  if @events.get(key) is some(known) {
-    return if known.event == report.event { :duplicate } else { :conflict }
+  if @events.get(key) is some(arrival) {
+    return if arrival.event == report.event { :duplicate } else { :conflict }
   }
 
   open_month = @books().open
@@ -100,6 +113,25 @@ pub fn State.record(edit self, report: Report) -> Receipt {
   }
 
   :recorded
+}
+
+pub fn State.record_all(edit self, reports: [Report]) -> List<Receipt> {
+  claim keeps_events(old self, self)
+
+  var receipts = List<Receipt>()
+  for report in reports {
+    invariant keeps_events(old self, self)
+
+    receipts.push(@record(report))
+  }
+
+  receipts
+}
+
+spec fn keeps_events(before: State, after: State) -> Bool {
+  every key: (Name, Name) {
+    if before.events.row(key) is some(arrival) { after.events.row(key) == arrival }
+  }
 }
 
 pub fn State.arrival(self, customer: Name, id: Name) -> Arrival? { @events.get((customer, id)) }
@@ -138,13 +170,23 @@ pub fn State.basis(self, customer: Name, month: YearMonth, horizon: Second) -> B
   Basis { customer, month, since, horizon, reports, settled_count, earlier }
 }
 
-// Saves part of a statement for the month that's being closed. If two clients close it at once,
-// they save the same parts, and the slower one's are dropped once the month is closed.
-pub fn State.save_part(edit self, customer: Name, month: YearMonth, part: Part) {
+// Saves parts of customers' statements for the month that's being closed. If two clients close it
+// at once, they save the same parts, and the slower one's are dropped once the month is closed.
+pub fn State.save_parts(edit self, month: YearMonth, parts: [(Name, Part)]) {
   if @is_closed(month) { return }
-  match part {
-    :page(number, text) => @pages.put((customer, month, number), text)
-    :summary(summary) => @summaries.put((customer, month), summary)
+  for (customer, part) in parts {
+    invariant every key: (Name, YearMonth) {
+      key.1 == month or @summaries.row(key) == (old @summaries).row(key)
+    }
+
+    invariant every key: (Name, YearMonth, Int) {
+      key.1 == month or @pages.row(key) == (old @pages).row(key)
+    }
+
+    match part {
+      :page(number, text) => @pages.put((customer, month, number), text)
+      :summary(summary) => @summaries.put((customer, month), summary)
+    }
   }
 }
 

@@ -10,8 +10,8 @@ fn is_allowed(make_edit: fn(edit State)) -> Bool {
   _ = before.begin(october)
   _ = before.record(Report { customer: "acme", id: "e1", event: stop })
   before.begin_closing(october, calendar.period_of(october).until)
-  before.save_part("acme", october, :page(0, "text"))
-  before.save_part("acme", october, :summary(Summary { charges: [], page_count: 1 }))
+  before.save_parts(october, [("acme", :page(0, "text"))])
+  before.save_parts(october, [("acme", :summary(Summary { charges: [], page_count: 1 }))])
   before.finish_closing(october)
 
   var after = copy before, tx = saved_state.fake_tx("", Moment.epoch())

@@ -48,6 +48,9 @@ pub fn handle_connection(edit connection: listener.Connection, tokens: Tokens) {
 }
 
 fn respond(edit connection: listener.Connection, role: Role, line: [u8]) -> Text {
+  claim if role is not :staff { closing.close never called and queries.run never called }
+  claim if role is not :reporter { record never called }
+
   request = protocol.parse(line)
   if not access.may(role, request) { fail Rejection.denied }
 
@@ -81,8 +84,7 @@ fn take_waiting_reports(edit connection: listener.Connection) -> List<Report> {
 
 // Returns a line for each report.
 fn record(reports: [Report]) -> Text {
-  receipts =
-    database.change(rules.no_caller(), (state, _) => reports.map(report => state.record(report)))
+  receipts = database.change(rules.no_caller(), (state, _) => state.record_all(reports))
   var replies = ""
   for receipt in receipts {
     replies.add(match receipt {

@@ -6,8 +6,26 @@ import ./lifetimes { Span }
 // Worker-seconds, or seats. An Int would be too small for a few million of the largest resources.
 pub type Quantity = i128
 
+// The units that these spans have in use at an instant.
+pub spec fn in_use(spans: [Span], instant: Int) -> Int {
+  spans.sum(span => if span.from <= instant < span.until { span.units } else { 0 })
+}
+
+// The worker-seconds of a span that fall in a period.
+pub spec fn seconds_in(span: Span, period: Period) -> Int {
+  span.units * max(min(span.until, period.until) - max(span.from, period.from), 0)
+}
+
 // Returns the parts of these spans that lie in a period.
 pub fn within(spans: [Span], period: Period) -> List<Span> {
+  claim result.sum(span => worker_seconds(span)) == spans.sum(span => seconds_in(span, period))
+
+  // At each instant of the period the parts have the units that the spans had, and otherwise none.
+  claim every instant: Second {
+    in_use(result, instant)
+      == if period.from <= instant < period.until { in_use(spans, instant) } else { 0 }
+  }
+
   spans.filter_map(span => clip(span, period))
 }
 
@@ -37,22 +55,84 @@ data Change { at: Second, seats: Int }
 
 // Returns none if no seat was ever in use.
 pub fn peak(spans: [Span]) -> Peak? {
+  // No instant has more seats in use than the peak, and the peak's own instant has that many.
+  claim every instant: Second { in_use(spans, instant) <= (result?.seats else 0) }
+  claim if result is some(found) { in_use(spans, found.at) == found.seats }
+
+  changes = changes_in_order(spans)
+  var seats: Quantity = 0, highest: Peak? = none
+  for index, change in changes {
+    invariant seats == changes[..index].sum(each => each.seats)
+    invariant (highest?.seats else 0) >= 0
+    invariant if highest is some(found) { net(changes, found.at) == found.seats }
+    invariant every instant: Second {
+      if index == changes.size or instant < changes[index].at {
+        net(changes, instant) <= (highest?.seats else 0)
+      }
+    }
+
+    seats += change.seats
+
+    // The count only means something once all of an instant's changes have been made.
+    if index + 1 < changes.size and changes[index + 1].at == change.at { continue }
+    prove every instant: Second {
+      if change.at <= instant and (index + 1 == changes.size or instant < changes[index + 1].at) {
+        net(changes, instant) == seats
+      }
+    } by {
+      net_of_prefix(changes, index + 1, instant)
+    }
+
+    if seats > (highest?.seats else 0) { highest = Peak { seats, at: change.at } }
+  }
+
+  highest
+}
+
+fn changes_in_order(spans: [Span]) -> List<Change> {
+  claim is_in_order(result)
+  claim every instant: Second { net(result, instant) == in_use(spans, instant) }
+
   var changes = List<Change>()
-  for span in spans {
+  for index, span in spans {
+    invariant every instant: Second { net(changes, instant) == in_use(spans[..index], instant) }
+
     changes.push(Change { at: span.from, seats: span.units })
     changes.push(Change { at: span.until, seats: -span.units })
   }
 
   changes.sort_by_int(change => change.at)
+  changes
+}
 
-  var in_use: Quantity = 0, highest: Peak? = none
-  for index, change in changes {
-    in_use += change.seats
+// What the changes add up to by the end of an instant.
+spec fn net(changes: [Change], instant: Int) -> Int {
+  changes.sum(change => if change.at <= instant { change.seats } else { 0 })
+}
 
-    // The count only means something once all of an instant's changes have been made.
-    if index + 1 < changes.size and changes[index + 1].at == change.at { continue }
-    if in_use > (highest?.seats else 0) { highest = Peak { seats: in_use, at: change.at } }
+spec fn is_in_order(changes: [Change]) -> Bool {
+  every later in 0..changes.size {
+    every earlier in 0..later { changes[earlier].at <= changes[later].at }
+  }
+}
+
+// Between two neighboring changes, just those before the gap have been made.
+proof fn net_of_prefix(changes: [Change], count: Int, instant: Int) {
+  require is_in_order(changes) and 0 <= count <= changes.size
+  claim if (count == 0 or changes[count - 1].at <= instant)
+      and (count == changes.size or instant < changes[count].at) {
+    net(changes, instant) == changes[..count].sum(each => each.seats)
   }
 
-  highest
+  prove changes == changes[..count] + changes[count..]
+}
+
+// Splitting at a boundary neither loses a second nor counts one twice.
+pub proof fn parts_add_up(spans: [Span], from: Second, boundary: Second, until: Second) {
+  require from <= boundary <= until
+  claim spans.sum(span => seconds_in(span, Period { from, until: boundary }))
+      + spans.sum(span => seconds_in(span, Period { from: boundary, until }))
+    == spans.sum(span => seconds_in(span, Period { from, until }))
+
+  if spans.size > 0 { parts_add_up(spans[..spans.size - 1], from, boundary, until) }
 }
