@@ -50,6 +50,12 @@ fn lifetime(reports: [Report], horizon: Second) -> List<Span> {
 // pair as a restart if the resource was running, and as a life too short to measure if it wasn't.
 // Between two sizes, the customer gets the smaller.
 fn size_after(size: Units?, actions: [Action]) -> Units? {
+  // Only a start makes a resource run, only a stop ends it, and a stop by itself always does.
+  spec has_start = actions.any(action => action is :start(_))
+  spec has_stop = actions.any(action => action is :stop)
+  claim if not has_start { (result is not none) == (size is not none and not has_stop) }
+  claim if has_start and not has_stop { result is not none }
+
   started = actions.filter_map(action => if action is :start(units) { units } else { none })
   resized = actions.filter_map(action => if action is :resize(units) { units } else { none })
   stops = actions.count(action => action is :stop)
