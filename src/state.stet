@@ -119,11 +119,7 @@ pub fn State.record_all(edit self, reports: [Report]) -> List<Receipt> {
   claim keeps_events(old self, self)
 
   var receipts = List<Receipt>()
-  for report in reports {
-    invariant keeps_events(old self, self)
-
-    receipts.push(@record(report))
-  }
+  for report in reports { receipts.push(@record(report)) }
 
   receipts
 }

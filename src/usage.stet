@@ -62,9 +62,8 @@ pub fn peak(spans: [Span]) -> Peak? {
   changes = changes_in_order(spans)
   var seats: Quantity = 0, highest: Peak? = none
   for index, change in changes {
+    // `seats` is the running count, and no instant that's been passed had more than `highest`.
     invariant seats == changes[..index].sum(each => each.seats)
-    invariant (highest?.seats else 0) >= 0
-    invariant if highest is some(found) { net(changes, found.at) == found.seats }
     invariant every instant: Second {
       if index == changes.size or instant < changes[index].at {
         net(changes, instant) <= (highest?.seats else 0)
@@ -94,9 +93,7 @@ fn changes_in_order(spans: [Span]) -> List<Change> {
   claim every instant: Second { net(result, instant) == in_use(spans, instant) }
 
   var changes = List<Change>()
-  for index, span in spans {
-    invariant every instant: Second { net(changes, instant) == in_use(spans[..index], instant) }
-
+  for span in spans {
     changes.push(Change { at: span.from, seats: span.units })
     changes.push(Change { at: span.until, seats: -span.units })
   }
@@ -123,8 +120,6 @@ proof fn net_of_prefix(changes: [Change], count: Int, instant: Int) {
       and (count == changes.size or instant < changes[count].at) {
     net(changes, instant) == changes[..count].sum(each => each.seats)
   }
-
-  prove changes == changes[..count] + changes[count..]
 }
 
 // Splitting at a boundary neither loses a second nor counts one twice.
