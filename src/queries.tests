@@ -1,3 +1,4 @@
+import ./closing
 import ./helpers { send, state_after }
 
 const october = YearMonth { year: 2026, month: 10 }
@@ -110,4 +111,31 @@ test "the status shows a close that isn't finished, during which there are no dr
 
   expect send(edit state, "CLOSE 2026-10") == "OK closed"
   expect send(edit state, "STATUS") == "OK first=2026-10 open=2026-11"
+}
+
+test "a close that's resumed partway counts just the events from before it began" {
+  var state = state_after([
+    "START acme e1 workers web 2026-10-31T20:00:00Z 1",
+    "START bolt e1 workers web 2026-10-31T20:00:00Z 2",
+  ])
+  requests = ["STATEMENT acme 2026-10", "STATEMENT bolt 2026-10", "TOTALS 2026-10"]
+  drafts = requests.map(request => send(edit state, request))
+
+  state.begin_closing(october, calendar.period_of(october).until)
+  parts = ["acme", "bolt"].flat_map(customer => {
+    closing.parts_to_save(state, customer, october).map(part => (Name(customer), part))
+  })
+
+  state.save_parts(october, parts[..each(0..=parts.size)])
+
+  for customer in ["acme", "bolt", "cog"] {
+    expect send(edit state, "STOP {customer} e2 workers web 2026-10-31T21:00:00Z") == "OK recorded"
+  }
+
+  expect send(edit state, "CLOSE 2026-10") == "OK closed"
+  for index, request in requests {
+    expect send(edit state, request) == drafts[index].replace("draft", "closed")
+  }
+
+  expect send(edit state, "TOTALS 2026-11").count("adjustment") == 2
 }
