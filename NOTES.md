@@ -14,3 +14,19 @@
 5. The peak is the most seats in use at one instant. A seat released at the instant another is taken doesn't raise it.
 6. Every second of a resource's life is billed in just one month.
 7. Only billing staff close months and read statements.
+
+## Other rules
+- A resource is known by its customer, its meter and its name, and may start again after it has stopped.
+- Only a start makes a resource run. A resize or a stop of one that isn't running is kept, and takes effect if an earlier start turns up.
+- A start of a resource that's already running sets its size.
+- Within one second, a resource's starts and stops are paired off. If they're equal in number, it keeps running or stays stopped.
+- Within one second, a resize's size outranks a start's, and of two resizes or two starts the smaller counts.
+- Usage before the first month isn't billed, and a resource that started earlier counts from that month's first second.
+- An event dated in the future is accepted, and takes effect at its time.
+- The open month is the first that hasn't begun to close, even if it has ended. Only its statement has adjustments.
+- A draft counts up to the server's present time. There are no drafts while a close is unfinished.
+- A customer has a statement for every month from the one that was open when their first event arrived, even if it's all zeros.
+- Late events that leave a month's quantity as it was make no adjustment.
+- A month's hours are rounded half up to four places, and an adjustment's are the difference of two such totals.
+- Any reporter may report for any customer, and any member of staff may read any statement.
+- A connection that's silent for ten minutes is closed.

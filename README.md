@@ -1,2 +1,85 @@
 # Monthly Usage Meter
-A TCP server that turns start, resize and stop reports into monthly statements.
+A TCP server that turns start, resize and stop reports into monthly statements: worker-hours, and the most seats in use at once. Reports may come twice, late or out of order. A closed statement never changes, and later evidence appears as an adjustment in the open month.
+
+## Running it
+    stet build
+    export REPORTER_TOKENS=fleet:change-me-reporter-token STAFF_TOKENS=ann:change-me-staff-token
+    tmp/main --listen 127.0.0.1:7000 --first-month 2026-10 --data data
+
+Each variable holds `name:token` pairs, separated by commas. `--first-month` is the first month to bill, and has to be the same at every start. There's no TLS, so keep the server on a private network or behind a proxy that adds it.
+
+In another bash shell, this reports two workers, closes October, and then reports their stop late:
+
+    # say ROLE LINE... signs in, sends the lines, and prints replies until they pause.
+    say() {
+      { printf '%s\n' "AUTH $1 change-me-$1-token" "${@:2}" >&3
+        while IFS= read -rt 1 line <&3; do echo "$line"; done; } 3<>/dev/tcp/127.0.0.1/7000
+    }
+    say reporter 'START acme e1 workers web 2026-10-31T20:00:00Z 2'
+    say staff 'CLOSE 2026-10'
+    say reporter 'STOP acme e2 workers web 2026-10-31T23:00:00Z'
+    say staff 'STATEMENT acme 2026-11'
+
+October was billed eight hours, so November's statement credits two:
+
+    OK 6 draft
+    adjustment acme 2026-10 workers hours=-2.0000 seconds=-7200 was=28800 now=21600
+      late STOP acme e2 workers web 2026-10-31T23:00:00Z
+      removed web size=2 from=2026-10-31T20:00:00Z until=2026-11-01T00:00:00Z seconds=28800 began=e1 ended=
+      added web size=2 from=2026-10-31T20:00:00Z until=2026-10-31T23:00:00Z seconds=21600 began=e1 ended=e2
+    usage acme 2026-11 workers hours=0.0000 seconds=0
+    usage acme 2026-11 seats peak=0
+
+## The protocol
+A request is one line of words, of up to 1,024 bytes. A client may send many without waiting, and the replies come in order. The first line is `AUTH reporter TOKEN` or `AUTH staff TOKEN`, and gets `OK` and the role.
+
+| A reporter sends | The reply |
+|-|-|
+| `START customer id meter resource time size` | `OK recorded`, once it's on disk. `OK duplicate` if it was already. `ERR conflict` if the customer has a different event with that id |
+| `RESIZE customer id meter resource time size` | The same |
+| `STOP customer id meter resource time` | The same |
+
+| Staff send | The reply |
+|-|-|
+| `CLOSE month` | `OK closed`, once every statement is on disk. Months close in order, after they've ended |
+| `STATEMENT customer month` | `OK n closed` or `OK n draft`, and n lines |
+| `TOTALS month` | The same, with every customer's quantities and no traces |
+| `EVENT customer id` | `OK`, the month that was open when the event arrived, and its report |
+| `STATUS` | `OK first=month open=month`, and `closing=month` if a close isn't finished |
+
+- A customer, an id or a resource is 1 to 128 ASCII letters, digits and `-_.:/@`. An id is unique within its customer.
+- A meter is `workers` or `seats`. A size is how many of them the resource has, from 0 to 1,000,000.
+- A time is RFC 3339, in whole seconds. A month is `YYYY-MM`, in UTC.
+
+A request that's refused gets `ERR` and a word, and changes nothing. src/rejection.stet explains most of the words. The rest close the connection: `auth`, `long` (the line), `full` (too many clients) and `down` (the store failed), as does `unknown`. After `ERR down` or a lost connection, send again whatever wasn't answered. Every request is safe to repeat, and repeating `CLOSE` finishes one that was interrupted.
+
+### Reading a statement
+Each meter has an `adjustment` line for every closed month that has turned out differently, and then a `usage` line. Bill their `hours` or `peak`. `seconds` is exact worker-seconds, and `was` and `now` are the adjusted month's whole quantity, in worker-seconds or seats. The indented lines are the trace:
+
+| Line | Meaning |
+|-|-|
+| `span` | A resource ran at one size, from `from` up to `until`. `began` names the events that gave it that size, and `ended` those that ended it, if any did in this month. For workers the spans add up to the quantity |
+| `peak` | When the seats first reached their peak. The spans below it are those in use then |
+| `late` | An event that came after the previous close, for a resource whose month changed |
+| `removed`, `added` | The spans that late events replaced, and their replacements. The difference is the adjustment |
+
+## What's proved
+Given the spans of a customer's resources:
+- A month's workers are just the worker-seconds that fall in it, and splitting at a boundary neither loses a second nor counts one twice.
+- A month's seats are the most in use at one of its instants, where a seat is no longer in use at the instant of its release.
+- A statement's charges bring what's been billed for each month that it covers to exactly that quantity. When one charge starts from where another ended, their rounded hours add up too.
+
+And of the server:
+- No change alters or removes a saved event, touches a closed month's saved statements, or reopens a month. These are also checked on every write.
+- An event is recorded just when its id is new, and a repeat changes nothing.
+- A month begins to close only when those before it are closed, and it's over by the time given. That this is the server's time is only tested.
+- A connection in the reporter's role can't close or read, and one in the staff's can't report.
+
+## What's only tested
+Rebuilding spans from events is compared with a slow model of timely delivery, though it's proved that only a start makes a resource run and only a stop ends it. The model also checks that a statement is given the right events and earlier charges, and that its text and traces agree with its quantities. The calendar, parsing, checking tokens, races, and surviving crashes and power failures are tested too.
+
+## Size
+A draft or a close reads each customer's whole history, one customer in memory at a time, while reports keep being accepted. On a four-core machine, test/run.py took in two million events at over 100,000 a second, and closed a month in 5 s and under 500 MB, with half of the events in one customer. Twelve million closed in 33 s. Nothing is ever deleted.
+
+## The code
+In src/, **lifetimes** turns events into spans, **usage** measures those, **billing** makes charges of them, and **statements** writes those out. **state** has the stored tables and their rules, **books** says which months are closed, and **closing** closes one. **talk** handles a connection, with **access**, **protocol** and **queries**.
