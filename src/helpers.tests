@@ -5,9 +5,10 @@ import ./protocol
 import ./queries
 import ./state { State }
 
-// Handles a request as talk.stet does, but without a disk, on the sixth of January 2027.
+pub const now = calendar.parse_second("2027-01-06T00:00:00Z") else panic("that's a time")
+
+// Handles a request as talk.stet does, but without a disk, and at the time `now`.
 pub fn send(edit state: State, line: Str) -> Text {
-  now = calendar.parse_second("2027-01-06T00:00:00Z") else panic("that's a time")
   reply = match protocol.parse(line) {
     :report(report) => "OK {state.record(report).name}"
     :close(month) => {

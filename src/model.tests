@@ -1,81 +1,107 @@
 // Compares the meter with a slow model that's written from the spec, and shares no code with it.
-// The model has every event from the start, and looks at each day in turn.
+// The model has every event from the start, and looks at each stretch between two instants in turn.
+import time { YearMonth }
 import ./helpers { send, state_after }
 import ./state { State }
 
-// Events fall on a few midnights, counted from the first of October 2026, so that they often
-// coincide with each other and with the ends of months.
-table Day          | number: Int | date: Str {
-  before_the_books | -1          | "2026-09-30"
-  october_first    | 0           | "2026-10-01"
-  mid_october      | 14          | "2026-10-15"
-  october_last     | 30          | "2026-10-31"
-  november_first   | 31          | "2026-11-01"
-  november_second  | 32          | "2026-11-02"
-  december_first   | 61          | "2026-12-01"
-  december_last    | 91          | "2026-12-31"
+const day = 86_400
+
+// Events fall on a few instants, counted from the first of October 2026, so that they often
+// coincide with each other and with the ends of months. They include the second on each side of
+// those ends.
+table Instant      | second: Int      | text: Str {
+  before_the_books | -day             | "2026-09-30T00:00:00Z"
+  before_october   | -1               | "2026-09-30T23:59:59Z"
+  october_first    | 0                | "2026-10-01T00:00:00Z"
+  just_october     | 1                | "2026-10-01T00:00:01Z"
+  mid_october      | 14 * day         | "2026-10-15T00:00:00Z"
+  past_the_hour    | 14 * day + 1_234 | "2026-10-15T00:20:34Z"
+  october_last     | 30 * day         | "2026-10-31T00:00:00Z"
+  before_november  | 31 * day - 1     | "2026-10-31T23:59:59Z"
+  november_first   | 31 * day         | "2026-11-01T00:00:00Z"
+  just_november    | 31 * day + 1     | "2026-11-01T00:00:01Z"
+  november_second  | 32 * day         | "2026-11-02T00:00:00Z"
+  before_december  | 61 * day - 1     | "2026-11-30T23:59:59Z"
+  december_first   | 61 * day         | "2026-12-01T00:00:00Z"
+  just_december    | 61 * day + 1     | "2026-12-01T00:00:01Z"
+  december_last    | 91 * day         | "2026-12-31T00:00:00Z"
+  before_january   | 92 * day - 1     | "2026-12-31T23:59:59Z"
+  january_first    | 92 * day         | "2027-01-01T00:00:00Z"
+  just_january     | 92 * day + 1     | "2027-01-01T00:00:01Z"
 }
 
-table Month | text: Str | first_day: Int | day_count: Int {
-  october   | "2026-10" | 0              | 31
-  november  | "2026-11" | 31             | 30
-  december  | "2026-12" | 61             | 31
+table Month | text: Str | from: Instant   | until: Instant {
+  october   | "2026-10" | :october_first  | :november_first
+  november  | "2026-11" | :november_first | :december_first
+  december  | "2026-12" | :december_first | :january_first
 }
+
+// One name begins with the other, and the two use the same names for resources and events.
+type Customer = acme | acme2
 
 type Kind = workers | seats
 type Resource = red | green | blue
 type Verb = start | resize | stop
 type Units = Int where 0 <= it <= 3
-type Lateness = Int where 0 <= it <= 2  // How many months have been closed when it's delivered.
 
-data Fact { kind: Kind, resource: Resource, day: Day, verb: Verb, units: Units }
-data Delivery { fact: Fact, first: Lateness, again: Lateness? }
+data Fact {
+  customer: Customer,
+  kind: Kind,
+  resource: Resource,
+  at: Instant,
+  verb: Verb,
+  units: Units,
+}
+
+// What the books are doing when an event is delivered.
+type Phase = open(Month) | closing(Month)
+
+data Delivery { fact: Fact, first: Phase, again: Phase? }
 
 fn request(id: Int, fact: Fact) -> Text {
-  subject = "acme e{id} {fact.kind.name} {fact.resource.name} {fact.day.date}T00:00:00Z"
+  subject = "{fact.customer.name} e{id} {fact.kind.name} {fact.resource.name} {fact.at.text}"
   units = if fact.verb is :stop { "" } else { " {fact.units}" }
   "{fact.verb.name.upper_ascii()} {subject}{units}"
 }
 
-// Returns how many units a resource has throughout a day. `facts` are all about that resource.
-fn units_on(facts: [Fact], day: Int) -> Int {
+// Returns how many units a resource has from one instant to the next. `facts` are all about it.
+fn units_from(facts: [Fact], instant: Instant) -> Int {
   var is_running = false, units = 0
-  for each_day in Day.all.filter(candidate => candidate.number <= day) {
-    today = facts.filter(fact => fact.day == each_day)
-    balance = today.count(fact => fact.verb is :start) - today.count(fact => fact.verb is :stop)
+  for at in Instant.all.filter(candidate => candidate.second <= instant.second) {
+    now = facts.filter(fact => fact.at == at)
+    balance = now.count(fact => fact.verb is :start) - now.count(fact => fact.verb is :stop)
     if balance != 0 { is_running = balance > 0 }
     for verb in [Verb.start, Verb.resize] {
-      units = today.filter(fact => fact.verb == verb).map(fact => Int(fact.units)).min() else units
+      units = now.filter(fact => fact.verb == verb).map(fact => Int(fact.units)).min() else units
     }
   }
 
   if is_running { units } else { 0 }
 }
 
+// `facts` are all one customer's.
 fn timely_quantity(facts: [Fact], kind: Kind, month: Month) -> Int {
   owns = Resource.all.map(
     resource => facts.filter(fact => fact.kind == kind and fact.resource == resource)
   )
-  daily =
-    List.filled_by(month.day_count, day => owns.sum(own => units_on(own, month.first_day + day)))
-  match kind {
-    :workers => daily.sum() * 86_400
-    :seats => daily.max() else 0
+
+  var quantity = 0
+  for index in Int(month.from)..Int(month.until) {
+    (from, until) = (Instant.all[index], Instant.all[index + 1])
+    in_use = owns.sum(own => units_from(own, from))
+    quantity = match kind {
+      :workers => quantity + in_use * (until.second - from.second)
+      :seats => max(quantity, in_use)
+    }
   }
+
+  quantity
 }
 
 // Returns a line's number with this name, less its decimal point.
 fn field(line: Str, name: Str) -> Int {
   value = line.words().filter_map(word => word.strip_prefix("{name}=")).first()
   (value else panic("no {name} in {line}")).replace(".", "").to_int() else panic("not a number")
-}
-
-// Adds up one field of all that these statements charge for a month.
-fn total(statements: [Text], kind: Kind, month: Month, name: Str) -> Int {
-  lines = statements.flat_map(statement => statement.lines())
-  lines
-    .filter(line => line.contains(" acme {month.text} {kind.name} "))
-    .sum(line => field(line, name))
 }
 
 // Checks that each quantity is what the lines under it add up to.
@@ -101,38 +127,114 @@ fn expect_traced(statement: Str) {
   }
 }
 
-fn closed_statement(edit state: State, month: Month) -> Text {
-  send(edit state, "STATEMENT acme {month.text}")
+// Checks a customer's charges for one month and meter, from all of their statements so far.
+fn expect_billed(charges: [Str], kind: Kind, quantity: Int) {
+  var billed = 0
+  for line in charges {
+    is_adjustment = line.starts_with("adjustment ")
+    if is_adjustment { expect field(line, "was") == billed }
+    billed += field(line, if kind is :workers { "seconds" } else { "peak" })
+    if is_adjustment { expect field(line, "now") == billed }
+  }
+
+  expect billed == quantity
+
+  // The hours come to the nearest ten-thousandth, however many charges there were.
+  if kind is :workers {
+    expect (charges.sum(line => field(line, "hours")) * 3_600 - quantity * 10_000).abs() < 1_800
+  }
+}
+
+// Sends the events that are delivered in a phase. `delivered` has the positions of those sent so
+// far.
+fn deliver(edit state: State, deliveries: [Delivery], phase: Phase, edit delivered: Set<Int>) {
+  for position, delivery in deliveries {
+    id = deliveries[..position].count(other => other.fact.customer == delivery.fact.customer)
+    for when in [some(delivery.first), delivery.again] {
+      if when != phase { continue }
+      expected = if delivered.add(position) { "OK recorded" } else { "OK duplicate" }
+      expect send(edit state, request(id, delivery.fact)) == expected
+    }
+  }
+}
+
+// Returns the replies to a month's TOTALS, and to each customer's STATEMENT.
+fn read_month(edit state: State, month: Month) -> List<Text> {
+  var replies =
+    Customer.all.map(customer => send(edit state, "STATEMENT {customer.name} {month.text}"))
+  replies.push(send(edit state, "TOTALS {month.text}"))
+  replies
+}
+
+fn expect_timely_billing(deliveries: [Delivery]) {
+  var state = state_after([]), delivered = Set<Int>()
+  var seen = List<List<Text>>(), billed = List<Text>()
+  for month in Month.all {
+    deliver(edit state, deliveries, :open(month), edit delivered)
+    facts = delivered.map(position => deliveries[position].fact)
+    drafts = read_month(edit state, month)
+
+    // What arrives once the close has begun is left for the next month.
+    closing = YearMonth.parse(month.text) else panic("that's a month")
+    state.begin_closing(closing, helpers.now)
+    deliver(edit state, deliveries, :closing(month), edit delivered)
+    expect send(edit state, "CLOSE {month.text}") == "OK closed"
+
+    seen.push(drafts.map(draft => draft.replace(" draft", " closed")))
+    for index, replies in seen { expect read_month(edit state, Month.all[index]) == replies }
+
+    var charges = List<Text>()
+    for customer in Customer.all {
+      statement = drafts[Int(customer)]
+      expect (statement == "ERR missing") == not facts.any(fact => fact.customer == customer)
+      expect_traced(statement)
+      for line in statement.lines()[1..] {
+        if not line.starts_with(" ") { charges.push(line) }
+      }
+    }
+
+    expect drafts[Customer.all.size].lines()[1..].map(line => Text(line)) == charges
+    billed.append(charges)
+
+    for customer in Customer.all {
+      own = facts.filter(fact => fact.customer == customer)
+      for closed in Month.all[..seen.size] {
+        for kind in Kind.all {
+          subject = " {customer.name} {closed.text} {kind.name} "
+          lines = billed.filter(line => line.contains(subject))
+          expect_billed(lines.map(line => line[..]), kind, timely_quantity(own, kind, closed))
+        }
+      }
+    }
+  }
 }
 
 test "statements and adjustments add up to what timely delivery would have produced" (
   deliveries: List<Delivery>,
 ) {
-  // This event has no effect, but gives the customer a statement from the first month.
-  var state = state_after(["STOP acme e workers none 2026-10-01T00:00:00Z"])
-  var statements = List<Text>(), delivered = Map<Int, Fact>()
-  for closed_count, month in Month.all {
-    for id, delivery in deliveries {
-      for lateness in [some(delivery.first), delivery.again] {
-        if lateness != closed_count { continue }
-        expected = if delivered.has(id) { "OK duplicate" } else { "OK recorded" }
-        expect send(edit state, request(id, delivery.fact)) == expected
-        delivered[id] = delivery.fact
-      }
-    }
+  expect_timely_billing(deliveries)
+}
 
-    expect send(edit state, "CLOSE {month.text}") == "OK closed"
-    statements.push(closed_statement(edit state, month))
-    expect_traced(statements[closed_count])
+fn delivered_in(month: Month, fact: Fact) -> Delivery {
+  Delivery { fact, first: :open(month), again: none }
+}
 
-    for index, closed in Month.all[..closed_count + 1] {
-      expect closed_statement(edit state, closed) == statements[index]
-
-      seconds = timely_quantity(delivered.values(), :workers, closed)
-      expect total(statements, :workers, closed, "seconds") == seconds
-      expect total(statements, :workers, closed, "hours") == seconds / 3_600 * 10_000
-      expect total(statements, :seats, closed, "peak")
-        == timely_quantity(delivered.values(), :seats, closed)
-    }
+// Generated events seldom meet, so this tries every pair of instants. The stop comes late.
+test "so they do when one resource is released, and another taken, at any two instants" {
+  kind = each(Kind.all)
+  first = Fact {
+    customer: :acme,
+    kind,
+    resource: :red,
+    at: :before_october,
+    verb: :start,
+    units: 1,
   }
+
+  expect_timely_billing([
+    delivered_in(:october, first),
+    delivered_in(:november, Fact { ..first, resource: :green, at: each(Instant.all), units: 2 }),
+    delivered_in(:december, Fact { ..first, at: each(Instant.all), verb: :stop }),
+    delivered_in(:november, Fact { ..first, customer: :acme2, at: :past_the_hour }),
+  ])
 }

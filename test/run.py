@@ -57,12 +57,13 @@ def ask(request):
 
 
 def make_lives(rng):
-    """Returns (customer, meter, start, stop, size) for each resource. They begin and end on the hour."""
+    """Returns (customer, meter, start, stop, size) for each resource, within a second of the hour."""
     lives = []
     for number in range(EVENTS // 2):
         customer = "big" if number % 2 else f"c{rng.randrange(EVENTS // 100)}"
-        start = JANUARY + 3600 * rng.randrange(-100, 1000)
-        stop = start + 3600 * rng.randrange(1, 500)
+        hour = JANUARY + 3600 * rng.randrange(-100, 1000)
+        start = hour + rng.randint(-1, 1)
+        stop = hour + 3600 * rng.randrange(1, 500) + rng.randint(-1, 1)
         lives.append((customer, rng.choice(["workers", "seats"]), start, stop, rng.randrange(1_000_001)))
     return lives
 
