@@ -27,6 +27,23 @@ pub fn charges(
     }
   }
 
+  // Their hours take the rounded total that had been billed to the new rounded total.
+  claim every each_month: YearMonth {
+    total_ticks(result, each_month, meter)
+      == ticks_of(total(earlier, each_month, meter) + total(result, each_month, meter))
+        - ticks_of(total(earlier, each_month, meter))
+  }
+
+  // Each charge goes from what had been billed to what the spans measure.
+  claim every charge in result {
+    charge.was == total(earlier, charge.month, meter)
+      and charge.now == used(spans, charge.month, meter)
+  }
+
+  // No month is charged twice, and the statement's own is always there.
+  claim every index in 1..result.size { result[index - 1].month < result[index].month }
+  claim if since <= month { result.last()?.month == month }
+
   // Nothing else is charged, and no adjustment is empty.
   claim every charge in result {
     charge.meter == meter
@@ -40,6 +57,16 @@ pub fn charges(
       charge.meter == meter
         and 0 <= since.months_until(charge.month) < offset
         and (charge.month == month or charge.now != charge.was)
+        and charge.was == total(earlier, charge.month, meter)
+        and charge.now == used(spans, charge.month, meter)
+    }
+
+    invariant every index in 1..due.size { due[index - 1].month < due[index].month }
+    invariant if 0 <= since.months_until(month) < offset { due.last()?.month == month }
+    invariant every other: YearMonth {
+      total_ticks(due, other, meter)
+        == ticks_of(total(earlier, other, meter) + total(due, other, meter))
+          - ticks_of(total(earlier, other, meter))
     }
 
     invariant every other: YearMonth {
@@ -101,9 +128,33 @@ fn billed(charged: [Charge], month: YearMonth, meter: Meter) -> Quantity {
 // Hours are shown to four places, which is enough to tell any two counts of seconds apart.
 pub const ticks_per_hour = 10_000
 
+// The nearest whole number of ticks to a count of seconds.
+pub spec fn ticks_of(seconds: Int) -> Int {
+  opaque
+
+  claim -1_800 < result * 3_600 - seconds * 10_000 <= 1_800
+
+  (seconds * 20_000 + 3_600).floor_div(7_200)
+}
+
+// The hours that these charges show for a month and meter, in ticks.
+pub spec fn total_ticks(charged: [Charge], month: YearMonth, meter: Meter) -> Int {
+  charged.sum(charge => {
+    if charge.month == month and charge.meter == meter {
+      ticks_of(charge.now) - ticks_of(charge.was)
+    } else {
+      0
+    }
+  })
+}
+
 // Returns a charge for workers in ten-thousandths of an hour. It's the month's totals that are
 // rounded, and not their difference, so that rounding errors don't build up over adjustments.
-pub fn Charge.hour_ticks(self) -> i128 { to_ticks(@now) - to_ticks(@was) }
+pub fn Charge.hour_ticks(self) -> i128 {
+  claim result == ticks_of(@now) - ticks_of(@was)
+
+  to_ticks(@now) - to_ticks(@was)
+}
 
 // However a month's seconds are spread over charges, their hours come to the same.
 pub proof fn hours_add_up(first: Charge, second: Charge) {
