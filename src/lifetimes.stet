@@ -21,6 +21,12 @@ pub fn spans(reports: [Report], meter: Meter, horizon: Second) -> List<Span> {
   relevant.chunks_by(report => report.event.resource[..]).flat_map(own => lifetime(own, horizon))
 }
 
+// The same events give the same spans, with the same traces, in whatever order they came.
+pub proof fn order_is_ignored(one: [Report], other: [Report], meter: Meter, horizon: Second) {
+  require is_permutation(one, other) and one.all_distinct(report => report.id)
+  claim spans(one, meter, horizon) == spans(other, meter, horizon)
+}
+
 // `reports` are one resource's, in order of time.
 fn lifetime(reports: [Report], horizon: Second) -> List<Span> {
   var lived = List<Span>(), running: Span? = none
