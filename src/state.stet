@@ -39,6 +39,32 @@ pub State is saved_state.Stored {
     kept_events_are_fixed = tx.keeps_rule("an event is never changed or removed", events_are_fixed)
     proved require kept_events_are_fixed
 
+    // These three keep a month's events and customers as they were when it began to close.
+    open = after.saved_books?.open
+    events_are_current = after.events.all_changes(before.events, (key, _, arrival) => {
+      arrival?.open_month == open and after.customers.has(key.0)
+    })
+
+    kept_events_are_current = tx.keeps_rule(
+      "a new event counts from the open month, for a listed customer",
+      events_are_current,
+    )
+    proved require kept_events_are_current
+
+    customers_are_fixed = after.customers.all_old_rows(before.customers, _ => false)
+    kept_customers_are_fixed =
+      tx.keeps_rule("a customer is never changed or removed", customers_are_fixed)
+    proved require kept_customers_are_fixed
+
+    customers_are_current = after.customers.all_new_values(
+      before.customers,
+      customer => customer.since,
+      since => since == open,
+    )
+    kept_customers_are_current =
+      tx.keeps_rule("a new customer's statements begin with the open month", customers_are_current)
+    proved require kept_customers_are_current
+
     summaries_are_fixed =
       after.summaries.all_changes(before.summaries, (key, _, _) => not before.is_closed(key.1))
     pages_are_fixed =
@@ -101,6 +127,9 @@ pub fn State.record(edit self, report: Report) -> Receipt {
   claim if result is not :recorded { identical(self, old self) }
   claim (result is not :conflict) == (@events.row(id)?.event == report.event)
 
+  // A new event is saved with the month that's open.
+  claim if result is :recorded { @events.row(id)?.open_month == @saved_books?.open }
+
   key = (report.customer, report.id)
   if @events.get(key) is some(arrival) {
     return if arrival.event == report.event { :duplicate } else { :conflict }
@@ -117,11 +146,25 @@ pub fn State.record(edit self, report: Report) -> Receipt {
 
 pub fn State.record_all(edit self, reports: [Report]) -> List<Receipt> {
   claim keeps_events(old self, self)
+  claim adds_to_open_month(old self, self)
+
+  // Each report gets its own receipt, which is a conflict just if the report isn't what's saved.
+  claim result.size == reports.size
+  claim every index, report in reports { (result[index] is not :conflict) == @has_saved(report) }
+
+  // No event is saved that wasn't reported.
+  claim every report: Report {
+    if @has_saved(report) { (old self).has_saved(report) or reports.has(report) }
+  }
 
   var receipts = List<Receipt>()
   for report in reports { receipts.push(@record(report)) }
 
   receipts
+}
+
+spec fn State.has_saved(self, report: Report) -> Bool {
+  @events.row((report.customer, report.id))?.event == report.event
 }
 
 spec fn keeps_events(before: State, after: State) -> Bool {
@@ -130,16 +173,42 @@ spec fn keeps_events(before: State, after: State) -> Bool {
   }
 }
 
+// Whatever events and customers are new count from the open month, and no event lacks its customer.
+spec fn adds_to_open_month(before: State, after: State) -> Bool {
+  open = before.saved_books?.open
+  events_do = every key: (Name, Name) {
+    if before.events.row(key) is none and after.events.row(key) is some(arrival) {
+      arrival.open_month == open and after.customers.row(key.0) is not none
+    }
+  }
+
+  customers_do = every name: Name {
+    after.customers.row(name) == before.customers.row(name)
+      or (before.customers.row(name) is none and after.customers.row(name)?.since == open)
+  }
+
+  events_do and customers_do
+}
+
 pub fn State.arrival(self, customer: Name, id: Name) -> Arrival? { @events.get((customer, id)) }
 
 // ## Statements
 
+spec fn State.is_listed(self, customer: Name, month: YearMonth) -> Bool {
+  @customers.row(customer) is some(known) and known.since <= month
+}
+
 pub fn State.has_statement(self, customer: Name, month: YearMonth) -> Bool {
+  claim result == @is_listed(customer, month)
+
   @customers.get(customer) is some(known) and known.since <= month
 }
 
 // Returns the customers who have a statement for a month, in order of name.
 pub fn State.customers_in(self, month: YearMonth) -> List<Name> {
+  claim every customer: Name { result.has(customer) == @is_listed(customer, month) }
+  claim result.all_distinct(customer => customer)
+
   @customers.all().keys().filter(customer => @has_statement(customer, month))
 }
 

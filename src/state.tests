@@ -2,6 +2,7 @@
 
 const october = YearMonth { year: 2026, month: 10 }
 const november = YearMonth { year: 2026, month: 11 }
+const december = YearMonth { year: 2026, month: 12 }
 const stop = Event { meter: :seats, resource: "ann", at: 0, action: :stop }
 
 // Returns whether the rules allow this edit, starting from a State in which October is closed.
@@ -25,6 +26,32 @@ test "an event can be added, but not changed or removed" {
   expect is_allowed(state => state.events.put(("acme", "e2"), arrival))
   expect not is_allowed(state => state.events.put(("acme", "e1"), arrival))
   expect not is_allowed(state => state.events.remove(("acme", "e1")))
+}
+
+test "a new event counts from the open month, and its customer is listed" {
+  for month in [october, december] {
+    expect not is_allowed(state => state.events.put(("acme", "e2"), Arrival {
+      event: stop,
+      open_month: month,
+    }))
+  }
+
+  arrival = Arrival { event: stop, open_month: november }
+  expect not is_allowed(state => state.events.put(("bolt", "e1"), arrival))
+  expect is_allowed(state => {
+    state.events.put(("bolt", "e1"), arrival)
+    state.customers.put("bolt", Customer { since: november })
+  })
+}
+
+test "a customer can join from the open month, but can't join, leave or be moved out of a closed one" {
+  expect is_allowed(state => state.customers.put("bolt", Customer { since: november }))
+  expect not is_allowed(state => state.customers.put("bolt", Customer {
+    since: each(october, december),
+  }))
+
+  expect not is_allowed(state => state.customers.put("acme", Customer { since: november }))
+  expect not is_allowed(state => state.customers.remove("acme"))
 }
 
 test "a closed month's statements can't be changed, removed or added to" {
