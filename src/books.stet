@@ -22,6 +22,8 @@ pub fn Books.is_closed(self, month: YearMonth) -> Bool { month < @unclosed }
 
 pub fn Books.is_closing(self) -> Bool { @open != @unclosed }
 
+pub fn Books.is_being_closed(self, month: YearMonth) -> Bool { @unclosed <= month < @open }
+
 // Fixes which events the month's statements will count. It does nothing if that's been done, so a
 // close that was interrupted can be asked for again.
 pub fn Books.begin_closing(edit self, month: YearMonth, now: Second) {

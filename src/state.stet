@@ -74,6 +74,39 @@ pub State is saved_state.Stored {
       tx.keeps_rule("a closed month's statements never change", statements_are_fixed)
     proved require kept_statements_are_fixed
 
+    // A statement that was saved any sooner would miss events, and a close would keep it.
+    saved_in_turn = after.summaries.all_changes(
+      before.summaries,
+      (key, _, summary) => summary is not none and before.is_being_closed(key.1),
+    )
+      and after.pages.all_changes(
+        before.pages,
+        (key, _, page) => page is not none and before.is_being_closed(key.1),
+      )
+    kept_saved_in_turn = tx.keeps_rule(
+      "a statement is saved while its month is being closed, and never removed",
+      saved_in_turn,
+    )
+    proved require kept_saved_in_turn
+
+    // A close takes many changes and a proof sees just one, so these two can only be checked.
+    summaries_have_pages = after.summaries.all_changes(
+      before.summaries,
+      (key, _, summary) => after.has_pages(key.0, key.1, summary?.page_count else 0),
+    )
+    tx.guard_rule("a summary is saved only once all of its pages are", summaries_have_pages)
+
+    closes_when_saved = match (before.saved_books, after.saved_books) {
+      (some(was), some(now)) if now.unclosed != was.unclosed =>
+        now.unclosed == was.open and after.has_all_summaries(was.unclosed)
+      else => true
+    }
+
+    tx.guard_rule(
+      "a month is closed only once every customer's summary is saved",
+      closes_when_saved,
+    )
+
     stays_closed = match (before.saved_books, after.saved_books) {
       (none, _) => true
       (some(was), some(now)) =>
@@ -100,6 +133,10 @@ pub fn State.books(self) -> Books {
 
 pub fn State.is_closed(self, month: YearMonth) -> Bool {
   @saved_books is some(saved) and saved.is_closed(month)
+}
+
+fn State.is_being_closed(self, month: YearMonth) -> Bool {
+  @saved_books is some(saved) and saved.is_being_closed(month)
 }
 
 pub fn State.begin_closing(edit self, month: YearMonth, now: Second) {
@@ -239,13 +276,15 @@ pub fn State.basis(self, customer: Name, month: YearMonth, horizon: Second) -> B
 // at once, they save the same parts, and the slower one's are dropped once the month is closed.
 pub fn State.save_parts(edit self, month: YearMonth, parts: [(Name, Part)]) {
   if @is_closed(month) { return }
+  if not @is_being_closed(month) { panic("a close begins before it saves anything") }
   for (customer, part) in parts {
     invariant every key: (Name, YearMonth) {
-      key.1 == month or @summaries.row(key) == (old @summaries).row(key)
+      (key.1 == month and @summaries.row(key) is not none)
+        or @summaries.row(key) == (old @summaries).row(key)
     }
 
     invariant every key: (Name, YearMonth, Int) {
-      key.1 == month or @pages.row(key) == (old @pages).row(key)
+      (key.1 == month and @pages.row(key) is not none) or @pages.row(key) == (old @pages).row(key)
     }
 
     match part {
@@ -253,6 +292,28 @@ pub fn State.save_parts(edit self, month: YearMonth, parts: [(Name, Part)]) {
       :summary(summary) => @summaries.put((customer, month), summary)
     }
   }
+}
+
+fn State.has_pages(self, customer: Name, month: YearMonth, count: Size) -> Bool {
+  claim result == every number in 0..count { @pages.row((customer, month, number)) is not none }
+
+  for number in 0..count {
+    if not @pages.has((customer, month, number)) { return false }
+  }
+
+  true
+}
+
+fn State.has_all_summaries(self, month: YearMonth) -> Bool {
+  claim result == every customer: Name {
+    if @is_listed(customer, month) { @summaries.row((customer, month)) is not none }
+  }
+
+  for customer in @customers_in(month) {
+    if not @summaries.has((customer, month)) { return false }
+  }
+
+  true
 }
 
 pub fn State.summary(self, customer: Name, month: YearMonth) -> Summary? {

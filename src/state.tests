@@ -5,21 +5,37 @@ const november = YearMonth { year: 2026, month: 11 }
 const december = YearMonth { year: 2026, month: 12 }
 const stop = Event { meter: :seats, resource: "ann", at: 0, action: :stop }
 
-// Returns whether the rules allow this edit, starting from a State in which October is closed.
-fn is_allowed(make_edit: fn(edit State)) -> Bool {
-  var before = State.new()
-  _ = before.begin(october)
-  _ = before.record(Report { customer: "acme", id: "e1", event: stop })
-  before.begin_closing(october, calendar.period_of(october).until)
-  before.save_parts(october, [("acme", :page(0, "text"))])
-  before.save_parts(october, [("acme", :summary(Summary { charges: [], page_count: 1 }))])
-  before.finish_closing(october)
+// Returns a State in which October is closed.
+fn in_november() -> State {
+  var state = State.new()
+  _ = state.begin(october)
+  _ = state.record(Report { customer: "acme", id: "e1", event: stop })
+  state.begin_closing(october, calendar.period_of(october).until)
+  state.save_parts(october, [("acme", :page(0, "text")), ("acme", summary_of(1))])
+  state.finish_closing(october)
+  state
+}
 
+// Returns a State in which November is being closed, for acme and bolt. One page is saved so far.
+fn closing_november() -> State {
+  var state = in_november()
+  _ = state.record(Report { customer: "bolt", id: "e1", event: stop })
+  state.begin_closing(november, calendar.period_of(november).until)
+  _ = state.record(Report { customer: "cog", id: "e1", event: stop })
+  state.save_parts(november, [("acme", :page(0, "text"))])
+  state
+}
+
+fn summary_of(page_count: Size) -> Part { :summary(Summary { charges: [], page_count }) }
+
+fn is_allowed_from(before: State, make_edit: fn(edit State)) -> Bool {
   var after = copy before, tx = saved_state.fake_tx("", Moment.epoch())
   make_edit(edit after)
   saved_state.run_rules(before, after, edit tx)
   tx.broken_rule is none
 }
+
+fn is_allowed(make_edit: fn(edit State)) -> Bool { is_allowed_from(in_november(), make_edit) }
 
 test "an event can be added, but not changed or removed" {
   arrival = Arrival { event: stop, open_month: november }
@@ -56,11 +72,53 @@ test "a customer can join from the open month, but can't join, leave or be moved
 
 test "a closed month's statements can't be changed, removed or added to" {
   summary = Summary { charges: [], page_count: 0 }
-  expect is_allowed(state => state.pages.put(("acme", november, 0), "other"))
   expect not is_allowed(state => state.pages.put(("acme", october, each(0, 1)), "other"))
   expect not is_allowed(state => state.pages.remove(("acme", october, 0)))
   expect not is_allowed(state => state.summaries.put((each("acme", "bolt"), october), summary))
   expect not is_allowed(state => state.summaries.remove(("acme", october)))
+}
+
+test "a statement is saved while its month is being closed, and no sooner" {
+  summary = Summary { charges: [], page_count: 0 }
+  expect not is_allowed(state => state.pages.put(("acme", november, 0), "other"))
+  expect not is_allowed(state => state.summaries.put(("acme", november), summary))
+
+  closing = closing_november()
+  expect is_allowed_from(closing, state => state.pages.put(("acme", november, 0), "other"))
+  expect not is_allowed_from(closing, state => state.pages.put(("acme", december, 0), "other"))
+  expect not is_allowed_from(closing, state => state.pages.remove(("acme", november, 0)))
+}
+
+test "a summary can't be saved ahead of any of its pages" {
+  (parts, is_whole): (List<(Name, Part)>, Bool) = each(
+    ([("acme", summary_of(1))], true),
+    ([("acme", :page(1, "more")), ("acme", summary_of(2))], true),
+    ([("acme", summary_of(2))], false),
+    ([("acme", :page(2, "more")), ("acme", summary_of(3))], false),
+    ([("bolt", summary_of(1))], false),
+  )
+  expect is_allowed_from(closing_november(), state => state.save_parts(november, parts)) == is_whole
+}
+
+test "a month can't be closed while any of its customers lacks a statement" {
+  var before = closing_november()
+  (has_acme, has_bolt) = (each(false, true), each(false, true))
+  if has_acme { before.save_parts(november, [("acme", summary_of(1))]) }
+  if has_bolt {
+    before.save_parts(november, [("bolt", :page(0, "text")), ("bolt", summary_of(1))])
+  }
+
+  expect is_allowed_from(before, state => state.finish_closing(november)) == (has_acme and has_bolt)
+}
+
+test "one change can't close a second month, whose statements weren't saved" {
+  var before = closing_november()
+  before.save_parts(november, [("acme", summary_of(1)), ("bolt", summary_of(0))])
+  expect not is_allowed_from(before, state => {
+    state.finish_closing(november)
+    state.begin_closing(december, calendar.period_of(december).until)
+    state.finish_closing(december)
+  })
 }
 
 test "a month can't be reopened" {
