@@ -4,8 +4,49 @@ part of state
 // Gathers what a statement is drawn up from, for a month that isn't closed. Once the month has
 // begun to close this no longer changes, since new events count from the next month.
 pub fn State.basis(self, customer: Name, month: YearMonth, horizon: Second) -> Basis {
+  claim result.customer == customer and result.month == month and result.horizon == horizon
+  claim if month == @saved_books?.unclosed {
+    result.since == @saved_books?.first
+  } else {
+    result.since == month
+  }
+
+  // It has all of the customer's events up to the close, once each, and no others.
+  claim @are_events_of(customer, month, result.reports)
+
+  // Those that came before the previous close are first.
+  claim every index, report in result.reports {
+    (index < result.settled_count) == (@events.row((customer, report.id))?.open_month != month)
+  }
+
+  // It has all of the charges on the customer's earlier statements, and no others.
+  claim is_permutation(result.earlier, @charges_before(customer, month))
+
   var reports = List<Report>(), recent = List<Report>()
   for row in @events.all().under(customer) {
+    invariant every report in reports {
+      report.customer == customer
+        and @counts_in(report, month)
+        and @events.row((customer, report.id))?.open_month != month
+        and _rest.rows_left().get((customer, report.id)) is none
+    }
+
+    invariant every report in recent {
+      report.customer == customer
+        and @counts_in(report, month)
+        and @events.row((customer, report.id))?.open_month == month
+        and _rest.rows_left().get((customer, report.id)) is none
+    }
+
+    invariant reports.all_distinct(report => report.id) and recent.all_distinct(report => report.id)
+    invariant every report: Report {
+      if report.customer == customer and @counts_in(report, month) {
+        reports.has(report)
+          or recent.has(report)
+          or _rest.rows_left().get((customer, report.id)) is not none
+      }
+    }
+
     Arrival { event, open_month } = row.value()
     report = Report { customer, id: row.key().1, event }
     if open_month < month {
@@ -17,9 +58,67 @@ pub fn State.basis(self, customer: Name, month: YearMonth, horizon: Second) -> B
 
   settled_count = reports.size
   reports.append(recent)
-  earlier = @summaries.all().under(customer).values().flat_map(summary => copy summary.charges)
+  earlier = @earlier_charges(customer, month)
 
   // Adjustments go on the very next statement, so the drafts for later months have none.
   since = if month == @books().unclosed { @books().first } else { month }
   Basis { customer, month, since, horizon, reports, settled_count, earlier }
+}
+
+fn State.earlier_charges(self, customer: Name, month: YearMonth) -> List<Charge> {
+  claim is_permutation(result, @charges_before(customer, month))
+
+  rows = @summaries.all().under(customer).to_list()
+  spec own = @summaries.entries().filter(row => row.0.0 == customer)
+  prove is_permutation(rows, own) by {
+    prove every row in rows { own.has(row) }
+    prove every row in own { rows.has(row) }
+    prove rows.all_distinct(row => row.0)
+    prove own.all_distinct(row => row.0)
+  }
+
+  spec kept = rows.filter(row => row.0.1 < month)
+  spec wanted = @summaries.entries().filter(row => row.0.0 == customer and row.0.1 < month)
+  prove is_permutation(kept, wanted) by { permutation_filter(rows, own, row => row.0.1 < month) }
+  proof same_charges(kept, wanted)
+  rows.filter(row => row.0.1 < month).flat_map(row => copy row.1.charges)
+}
+
+// Whether these are the customer's events that count on a month's statement, once each in any
+// order.
+spec fn State.are_events_of(self, customer: Name, month: YearMonth, reports: [Report]) -> Bool {
+  reports.all_distinct(report => report.id) and every report: Report {
+    reports.has(report) == (report.customer == customer and @counts_in(report, month))
+  }
+}
+
+spec fn State.counts_in(self, report: Report, month: YearMonth) -> Bool {
+  @events.row((report.customer, report.id)) is some(arrival)
+    and arrival.event == report.event
+    and arrival.open_month <= month
+}
+
+spec fn State.charges_before(self, customer: Name, month: YearMonth) -> [Charge] {
+  @summaries.entries()
+    .filter(row => row.0.0 == customer and row.0.1 < month)
+    .flat_map(row => row.1.charges)
+}
+
+proof fn same_charges(one: [((Name, YearMonth), Summary)], other: [((Name, YearMonth), Summary)]) {
+  require is_permutation(one, other)
+  claim is_permutation(one.flat_map(row => row.1.charges), other.flat_map(row => row.1.charges))
+
+  prove every charge: Charge {
+    one.flat_map(row => row.1.charges).count_of(charge)
+      == other.flat_map(row => row.1.charges).count_of(charge)
+  } by {
+    count_in_rows(one, charge)
+    count_in_rows(other, charge)
+    permutation_sum(one, other, row => row.1.charges.count_of(charge))
+  }
+}
+
+proof fn count_in_rows(rows: [((Name, YearMonth), Summary)], charge: Charge) {
+  claim rows.flat_map(row => row.1.charges).count_of(charge)
+    == rows.sum(row => row.1.charges.count_of(charge))
 }
