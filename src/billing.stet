@@ -86,7 +86,8 @@ pub fn charges(
   due
 }
 
-fn used(spans: [Span], month: YearMonth, meter: Meter) -> Quantity {
+// Returns what the spans measure in a month.
+pub fn used(spans: [Span], month: YearMonth, meter: Meter) -> Quantity {
   spec period = calendar.period_of(month)
 
   // Workers are billed for just the seconds that fall in the month.
@@ -108,7 +109,8 @@ fn used(spans: [Span], month: YearMonth, meter: Meter) -> Quantity {
   usage.measure(usage.within(spans, calendar.period_of(month)), meter)
 }
 
-spec fn total(charged: [Charge], month: YearMonth, meter: Meter) -> Int {
+// What these charges come to for a month and meter.
+pub spec fn total(charged: [Charge], month: YearMonth, meter: Meter) -> Int {
   charged.sum(charge => {
     if charge.month == month and charge.meter == meter { charge.now - charge.was } else { 0 }
   })

@@ -20,9 +20,23 @@ pub data Basis {
 pub data Statement { charges: List<Charge>, text: Text }
 
 pub fn draw_up(basis: Basis) -> Statement {
+  // On both meters, each month that it covers has now been billed just what the events measure.
+  claim every meter: Meter { settles(basis, result.charges, meter) }
+
+  // It charges for no other month.
+  claim every charge in result.charges { basis.since <= charge.month <= basis.month }
+
   var charges = List<Charge>(), text = ""
   (settled, recent) = (basis.reports[..basis.settled_count], basis.reports[basis.settled_count..])
-  for meter in Meter.all {
+  for done, meter in Meter.all {
+    invariant every charge in charges {
+      Int(charge.meter) < done and basis.since <= charge.month <= basis.month
+    }
+
+    invariant every other: Meter {
+      if Int(other) < done { settles(basis, charges, other) }
+    }
+
     spans = lifetimes.spans(basis.reports, meter, basis.horizon)
     due = billing.charges(spans, meter, basis.earlier, basis.since, basis.month)
     has_adjustments = due.any(charge => charge.month != basis.month)
@@ -39,10 +53,60 @@ pub fn draw_up(basis: Basis) -> Statement {
       }
     }
 
+    prove settles(basis, due, meter)
+    prove every other: Meter {
+      if Int(other) <= done { settles(basis, charges + due, other) }
+    } by {
+      if other == meter {
+        ignores_other_meters(basis, due, charges, other)
+      } else {
+        ignores_other_meters(basis, charges, due, other)
+      }
+    }
+
     charges.append(due)
   }
 
   Statement { charges, text }
+}
+
+// Whether `charges` bring a meter's seconds or seats, and its hours, to what the events measure.
+pub spec fn settles(basis: Basis, charges: [Charge], meter: Meter) -> Bool {
+  spans = lifetimes.spans(basis.reports, meter, basis.horizon)
+  every month: YearMonth {
+    if basis.since <= month <= basis.month {
+      was = billing.total(basis.earlier, month, meter)
+      now = billing.used(spans, month, meter)
+      was + billing.total(charges, month, meter) == now
+        and billing.ticks_of(was) + billing.total_ticks(charges, month, meter)
+          == billing.ticks_of(now)
+    }
+  }
+}
+
+proof fn ignores_other_meters(basis: Basis, own: [Charge], others: [Charge], meter: Meter) {
+  require settles(basis, own, meter), every charge in others { charge.meter != meter }
+  claim settles(basis, own + others, meter) and settles(basis, others + own, meter)
+
+  prove every month: YearMonth {
+    billing.total(others, month, meter) == 0 and billing.total_ticks(others, month, meter) == 0
+  }
+
+  prove every month: YearMonth {
+    billing.total(own + others, month, meter) == billing.total(own, month, meter)
+  }
+
+  prove every month: YearMonth {
+    billing.total(others + own, month, meter) == billing.total(own, month, meter)
+  }
+
+  prove every month: YearMonth {
+    billing.total_ticks(own + others, month, meter) == billing.total_ticks(own, month, meter)
+  }
+
+  prove every month: YearMonth {
+    billing.total_ticks(others + own, month, meter) == billing.total_ticks(own, month, meter)
+  }
 }
 
 // Returns the line for a charge on the statement of `month`.
