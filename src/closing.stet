@@ -5,7 +5,6 @@ import server/store
 import ./calendar
 import ./events { Name }
 import ./state { database, Part, State, Summary }
-import ./statements
 
 // Together these keep a change to 16 MB, which is well under the store's limit.
 const page_size = 32 << 10
@@ -34,9 +33,18 @@ fn save(month: YearMonth, parts: [(Name, Part)]) {
 
 // Returns the parts of a customer's statement, in the order that they have to be saved.
 pub fn parts_to_save(state: State, customer: Name, month: YearMonth) -> List<Part> {
+  // The pages come in order, and then a summary that counts them, and charges up to the month's
+  // end.
+  claim every index in 0..result.size - 1 { result[index] is :page(number, _) and number == index }
+  claim if result.last() is some(last) {
+    last is :summary(summary)
+      and summary.page_count == result.size - 1
+      and state.is_settled_by(summary.charges, customer, month, calendar.period_of(month).until)
+  }
+
   if state.summary(customer, month) is not none { return [] }
 
-  statement = statements.draw_up(state.basis(customer, month, calendar.period_of(month).until))
+  statement = state.draw_up(customer, month, calendar.period_of(month).until)
   var parts = List<Part>()
   for page in statement.text.bytes.chunks(page_size) {
     parts.push(:page(parts.size, page.utf8() else panic("a statement is all ASCII")))

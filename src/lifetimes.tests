@@ -1,4 +1,6 @@
+import ./calendar { Period }
 import ./events { Event }
+import ./usage
 
 // Returns the spans up to second 100, as in "2x 10-20 e0>e1". Events are numbered by position.
 fn life(actions: [(Second, Action)]) -> List<Text> {
@@ -58,4 +60,26 @@ test "each resource and each meter has lifetimes of its own" {
   })
 
   expect spans(reports, :workers, 100).map(span => (span.from, span.until)) == [(10, 100)]
+}
+
+type Resource = web | mail
+type EarlySecond = Int where 0 <= it <= 6
+
+// Otherwise a month would be adjusted although nothing had come late.
+test "later events don't change the past, and a resource never runs twice at once" (
+  facts: List<(Resource, EarlySecond, Action)>,
+  horizon: EarlySecond,
+) {
+  var reports = List<Report>()
+  for number, (resource, at, action) in facts {
+    event = Event { meter: :workers, resource: resource.name, at, action }
+    reports.push(Report { customer: "acme", id: "e{number}", event })
+  }
+
+  whole = spans(reports, :workers, 100)
+  expect usage.within(whole, Period { from: 0, until: horizon })
+    == spans(reports, :workers, horizon)
+  for index, span in whole {
+    expect whole[..index].all(other => other.resource != span.resource or other.until <= span.from)
+  }
 }

@@ -32,8 +32,7 @@ fn statement(state: State, customer: Name, month: YearMonth, now: Second) -> Tex
     return listing("closed", text)
   }
 
-  basis = state.basis(customer, month, draft_horizon(state, month, now))
-  listing("draft", statements.draw_up(basis).text)
+  listing("draft", state.draw_up(customer, month, draft_horizon(state, month, now)).text)
 }
 
 // Lists every customer's charges for a month, without their traces.
@@ -48,7 +47,7 @@ fn totals(state: State, month: YearMonth, now: Second) -> Text {
   var text = ""
   for customer in state.customers_in(month) {
     charges = match draft_until {
-      some(horizon) => statements.draw_up(state.basis(customer, month, horizon)).charges
+      some(horizon) => state.draw_up(customer, month, horizon).charges
       none => state.summary(customer, month)?.charges else panic("a close saves every statement")
     }
 

@@ -7,8 +7,9 @@ import server/store
 import ./billing { Charge }
 import ./books { Books }
 import ./calendar { Second }
-import ./events { Event, Name, Report }
-import ./statements { Basis }
+import ./events { Event, Meter, Name, Report }
+import ./lifetimes
+import ./statements { Basis, Statement }
 
 // An event, and the month that was open when it arrived.
 pub data Arrival { event: Event, open_month: YearMonth }

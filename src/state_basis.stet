@@ -1,15 +1,86 @@
 // Finds the events and earlier charges for a customer's statement.
 part of state
 
-// Gathers what a statement is drawn up from, for a month that isn't closed. Once the month has
-// begun to close this no longer changes, since new events count from the next month.
-pub fn State.basis(self, customer: Name, month: YearMonth, horizon: Second) -> Basis {
-  claim result.customer == customer and result.month == month and result.horizon == horizon
-  claim if month == @saved_books?.unclosed {
-    result.since == @saved_books?.first
-  } else {
-    result.since == month
+// Draws up a customer's statement for a month that isn't closed, counting up to `horizon`.
+pub fn State.draw_up(self, customer: Name, month: YearMonth, horizon: Second) -> Statement {
+  claim @is_settled_by(result.charges, customer, month, horizon)
+
+  basis = @basis(customer, month, horizon)
+  statement = statements.draw_up(basis)
+  prove every reports: List<Report> {
+    if @are_events_of(customer, month, reports) { is_permutation(basis.reports, reports) }
+  } by {
+    same_events(self, customer, month, basis.reports, reports)
   }
+
+  prove every meter: Meter {
+    every reports: List<Report> {
+      if @are_events_of(customer, month, reports) {
+        lifetimes.spans(reports, meter, horizon) == lifetimes.spans(basis.reports, meter, horizon)
+      }
+    }
+  } by {
+    lifetimes.order_is_ignored(basis.reports, reports, meter, horizon)
+  }
+
+  prove every each_month: YearMonth {
+    every meter: Meter {
+      billing.total(basis.earlier, each_month, meter)
+        == billing.total(@charges_before(customer, month), each_month, meter)
+    }
+  }
+
+  statement
+}
+
+// Whether the customer's earlier statements and these charges add up to what their events measure.
+// That's for every month since the first, or for just its own if the statement isn't the next one.
+// The events may be in any order, and it doesn't matter in which month each of them came.
+pub spec fn State.is_settled_by(
+  self,
+  charges: [Charge],
+  customer: Name,
+  month: YearMonth,
+  horizon: Second,
+) -> Bool {
+  books = @saved_books else return false
+  since = if month == books.unclosed { books.first } else { month }
+  earlier = @charges_before(customer, month)
+  every reports: List<Report> {
+    every meter: Meter {
+      every each_month: YearMonth {
+        if @are_events_of(customer, month, reports) and since <= each_month <= month {
+          was = billing.total(earlier, each_month, meter)
+          now = billing.used(lifetimes.spans(reports, meter, horizon), each_month, meter)
+          was + billing.total(charges, each_month, meter) == now
+            and billing.ticks_of(was) + billing.total_ticks(charges, each_month, meter)
+              == billing.ticks_of(now)
+        }
+      }
+    }
+  }
+}
+
+proof fn same_events(
+  state: State,
+  customer: Name,
+  month: YearMonth,
+  one: [Report],
+  other: [Report],
+) {
+  require state.are_events_of(customer, month, one), state.are_events_of(customer, month, other)
+  claim is_permutation(one, other)
+
+  prove every report in one { other.has(report) }
+  prove every report in other { one.has(report) }
+}
+
+// Gathers what a statement is drawn up from. Once the month has begun to close this no longer
+// changes, since new events count from the next month.
+fn State.basis(self, customer: Name, month: YearMonth, horizon: Second) -> Basis {
+  claim result.customer == customer and result.month == month and result.horizon == horizon
+  claim @saved_books is some(books)
+    and result.since == if month == books.unclosed { books.first } else { month }
 
   // It has all of the customer's events up to the close, once each, and no others.
   claim @are_events_of(customer, month, result.reports)
