@@ -181,11 +181,29 @@ pub fn State.save_parts(edit self, month: YearMonth, parts: [(Name, Part)]) {
       (key.1 == month and @pages.row(key) is not none) or @pages.row(key) == (old @pages).row(key)
     }
 
+    invariant if (old self).summaries_are_whole() { @summaries_are_whole() }
+
     match part {
       :page(number, text) => @pages.put((customer, month, number), text)
-      :summary(summary) => @summaries.put((customer, month), summary)
+      :summary(summary) => {
+        if not @has_pages(customer, month, summary.page_count) {
+          panic("a summary comes after its pages")
+        }
+
+        @summaries.put((customer, month), summary)
+      }
     }
   }
+}
+
+fn State.has_pages(self, customer: Name, month: YearMonth, count: Size) -> Bool {
+  claim result == every number in 0..count { @pages.row((customer, month, number)) is not none }
+
+  for number in 0..count {
+    if not @pages.has((customer, month, number)) { return false }
+  }
+
+  true
 }
 
 pub fn State.summary(self, customer: Name, month: YearMonth) -> Summary? {
@@ -194,10 +212,25 @@ pub fn State.summary(self, customer: Name, month: YearMonth) -> Summary? {
 
 // Returns a customer's statement for a closed month.
 pub fn State.closed_text(self, customer: Name, month: YearMonth) -> Text? {
+  // It's the saved pages in order, and so depends on nothing that can change.
+  claim match @summaries.row((customer, month)) {
+    some(summary) =>
+      result is some(text) and text.bytes == @joined_pages(customer, month, summary.page_count)
+    none => result is none
+  }
+
   var text = ""
   for number in 0..(try @summary(customer, month)).page_count {
+    invariant text.bytes == @joined_pages(customer, month, number)
+
     text.add(@pages.get((customer, month, number)) else panic("pages are saved before a summary"))
   }
 
   text
+}
+
+spec fn State.joined_pages(self, customer: Name, month: YearMonth, count: Size) -> [u8] {
+  if count == 0 { return [] }
+  page = @pages.row((customer, month, count - 1)) else return []
+  @joined_pages(customer, month, count - 1) + page.bytes
 }

@@ -1,4 +1,6 @@
 // These tests break each rule in `State.rules` on purpose, which the commands never do.
+import sim
+import tasks
 
 const october = YearMonth { year: 2026, month: 10 }
 const november = YearMonth { year: 2026, month: 11 }
@@ -97,7 +99,14 @@ test "a summary can't be saved ahead of any of its pages" {
     ([("acme", :page(2, "more")), ("acme", summary_of(3))], false),
     ([("bolt", summary_of(1))], false),
   )
-  expect is_allowed_from(closing_november(), state => state.save_parts(november, parts)) == is_whole
+  if not is_whole { sim.allow_panics(1) }
+  is_saved = tasks.isolated(
+    () => is_allowed_from(closing_november(), state => state.save_parts(november, parts))
+  ) catch _ {
+    false
+  }
+
+  expect is_saved == is_whole
 }
 
 test "a month can't be closed while any of its customers lacks a statement" {

@@ -57,13 +57,7 @@ pub State is saved_state.Stored {
     )
     proved require kept_saved_in_turn
 
-    // A close takes many changes and a proof sees just one, so these two can only be checked.
-    summaries_have_pages = after.summaries.all_changes(
-      before.summaries,
-      (key, _, summary) => after.has_pages(key.0, key.1, summary?.page_count else 0),
-    )
-    tx.guard_rule("a summary is saved only once all of its pages are", summaries_have_pages)
-
+    // A close takes many changes and a proof sees just one, so this can only be checked.
     closes_when_saved = match (before.saved_books, after.saved_books) {
       (some(was), some(now)) if now.unclosed != was.unclosed =>
         now.unclosed == was.open and after.has_all_summaries(was.unclosed)
@@ -84,18 +78,59 @@ pub State is saved_state.Stored {
 
     kept_stays_closed = tx.keeps_rule("a closed month is never reopened", stays_closed)
     proved require kept_stays_closed
+
+    // These say what the rules are for. They never run.
+    if not tx.skips_proof {
+      proved require keeps_the_past(before, after)
+      proved require if before.is_valid() and closes_when_saved { after.is_valid() }
+    }
   }
 }
 
-fn State.has_pages(self, customer: Name, month: YearMonth, count: Size) -> Bool {
-  claim result == every number in 0..count { @pages.row((customer, month, number)) is not none }
+// Once a month has begun to close, it has the same customers and the same events for good.
+spec fn keeps_the_past(before: State, after: State) -> Bool {
+  books = before.saved_books else return true
+  every month: YearMonth {
+    if month < books.open {
+      (every customer: Name {
+        after.is_listed(customer, month) == before.is_listed(customer, month)
+      })
+        and (every report: Report {
+          after.counts_in(report, month) == before.counts_in(report, month)
+        })
+    }
+  }
+}
 
-  for number in 0..count {
-    if not @pages.has((customer, month, number)) { return false }
+// Each event's customer has a statement in the month that the event came in, and from then on. In a
+// closed month, every such statement is saved whole.
+spec fn State.is_valid(self) -> Bool {
+  customers_are_known = every name: Name {
+    if @customers.row(name) is some(customer) {
+      @saved_books is some(books) and books.first <= customer.since <= books.open
+    }
   }
 
-  true
+  events_are_billed = every key: (Name, Name) {
+    if @events.row(key) is some(arrival) { @is_listed(key.0, arrival.open_month) }
+  }
+
+  closed_months_are_saved = every key: (Name, YearMonth) {
+    if @is_closed(key.1) and @is_listed(key.0, key.1) { @summaries.row(key) is not none }
+  }
+
+  customers_are_known and events_are_billed and @summaries_are_whole() and closed_months_are_saved
 }
+
+spec fn State.summaries_are_whole(self) -> Bool {
+  every key: (Name, YearMonth) {
+    if @summaries.row(key) is some(summary) {
+      every number in 0..summary.page_count { @pages.row((key.0, key.1, number)) is not none }
+    }
+  }
+}
+
+pub proof fn new_state_is_valid() { claim State {}.is_valid() }
 
 fn State.has_all_summaries(self, month: YearMonth) -> Bool {
   claim result == every customer: Name {
