@@ -20,6 +20,13 @@ pub fn read_tokens() -> Tokens {
 
 // Returns none unless the line is "AUTH role token", with a token for that role.
 pub fn sign_in(socket: net.Conn, line: [u8], tokens: Tokens) -> Role? {
+  // A role is only given for a token that was found among that role's own.
+  claim if result is some(given) {
+    any auth_throttle.verify_token_text(_, _, listed) returned :valid(_) {
+      identical(listed, if given is :staff { tokens.staff } else { tokens.reporters })
+    }
+  }
+
   ["AUTH", role_name, token] = (try line.utf8()).words().list() else return none
   role = try Role.from_name(role_name)
   accepted = match role {

@@ -34,6 +34,11 @@ pub fn Books.begin_closing(edit self, month: YearMonth, now: Second) {
       and now >= calendar.period_of(month).until
   }
 
+  // And the next month to close can be, from the instant that it's over.
+  claim if month == old @unclosed and now >= calendar.period_of(month).until and month.year < 9999 {
+    succeeds and @is_being_closed(month)
+  }
+
   if month < @first { fail Rejection.missing }
   if month < @open { return }
   if now < calendar.period_of(month).until { fail Rejection.early }
@@ -43,5 +48,12 @@ pub fn Books.begin_closing(edit self, month: YearMonth, now: Second) {
 
 // Call this once all of the month's statements are saved.
 pub fn Books.finish_closing(edit self, month: YearMonth) {
+  // It closes just this month, and only if that had begun to close.
+  claim every other: YearMonth {
+    @is_closed(other)
+      == ((old self).is_closed(other)
+        or (other == month and month == old @unclosed and month != old @open))
+  }
+
   if month == @unclosed { @unclosed = @open }
 }

@@ -32,3 +32,9 @@ pub fn period_of(month: YearMonth) -> Period {
     until: (month.last_day().day_number() + 1) * seconds_per_day,
   }
 }
+
+// No second falls between two months, or in both.
+pub proof fn months_meet(month: YearMonth, next: YearMonth) {
+  require month.months_until(next) == 1
+  claim period_of(month).from < period_of(month).until == period_of(next).from
+}

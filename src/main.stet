@@ -13,8 +13,13 @@ import server/rules
 import server/saved_state
 import server/saved_state_disk
 import ./access
+import ./closing
 import ./state { database }
 import ./talk
+
+// Only a request that's been checked against its role can close a month or read the store.
+claim never uses closing.close except [talk.respond]
+claim never uses saved_state.Database.state except [talk.respond]
 
 data Options is cli.Cli {
   listen: net.Address,     // where clients connect

@@ -22,6 +22,11 @@ pub const options: listener.Options = listener.Options {
 }
 
 pub fn handle_connection(edit connection: listener.Connection, tokens: Tokens) {
+  // Each request is answered in the role that the connection signed in with.
+  claim before respond(_, acting, _) {
+    last access.sign_in returned some(given) and given == acting
+  }
+
   connection.mark_idle()  // A shutdown doesn't wait for a connection that is between requests.
   greeting = connection.read_line(max_line_size)
   role =
