@@ -167,6 +167,25 @@ test "whatever fails, a close can be finished, and a statement that was seen clo
   })
 }
 
+test "whatever fails, a close that takes several changes ends with every customer's statement" {
+  set_time_limit(120s)
+  with_server(() => {
+    // Each has a page and a summary, so one customer is left over for a second change.
+    starts =
+      List.filled_by(251, i => "START c{i.zero_pad(3)} e1 seats team 2026-10-15T00:00:00Z {i}")
+    expect send("reporter", starts.join("\n")).count("OK recorded") == starts.size
+    closed = send("staff", "TOTALS 2026-10").replace("draft", "closed")
+    expect closed.starts_with("OK 502 closed\n")
+
+    reply = simulate(() => send("staff", "CLOSE 2026-10"))
+    if reply != "OK closed" { expect send("staff", "CLOSE 2026-10") == "OK closed" }
+
+    expect send("reporter", "START late e1 seats ann 2026-10-15T00:00:00Z 1") == "OK recorded"
+    expect send("staff", "TOTALS 2026-10") == closed
+    expect send("staff", "STATEMENT c250 2026-10").contains("\nusage c250 2026-10 seats peak=250\n")
+  })
+}
+
 test "a closed statement survives a power failure" {
   with_server(() => {
     expect send("reporter", start_web) == "OK recorded"
