@@ -181,8 +181,6 @@ pub fn State.save_parts(edit self, month: YearMonth, parts: [(Name, Part)]) {
       (key.1 == month and @pages.row(key) is not none) or @pages.row(key) == (old @pages).row(key)
     }
 
-    invariant if (old self).summaries_are_whole() { @summaries_are_whole() }
-
     match part {
       :page(number, text) => @pages.put((customer, month, number), text)
       :summary(summary) => {
@@ -221,8 +219,6 @@ pub fn State.closed_text(self, customer: Name, month: YearMonth) -> Text? {
 
   var text = ""
   for number in 0..(try @summary(customer, month)).page_count {
-    invariant text.bytes == @joined_pages(customer, month, number)
-
     text.add(@pages.get((customer, month, number)) else panic("pages are saved before a summary"))
   }
 

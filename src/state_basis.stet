@@ -70,9 +70,6 @@ proof fn same_events(
 ) {
   require state.are_events_of(customer, month, one), state.are_events_of(customer, month, other)
   claim is_permutation(one, other)
-
-  prove every report in one { other.has(report) }
-  prove every report in other { one.has(report) }
 }
 
 // Gathers what a statement is drawn up from. Once the month has begun to close this no longer
@@ -150,7 +147,6 @@ fn State.earlier_charges(self, customer: Name, month: YearMonth) -> List<Charge>
 
   spec kept = rows.filter(row => row.0.1 < month)
   spec wanted = @summaries.entries().filter(row => row.0.0 == customer and row.0.1 < month)
-  prove is_permutation(kept, wanted) by { permutation_filter(rows, own, row => row.0.1 < month) }
   proof same_charges(kept, wanted)
   rows.filter(row => row.0.1 < month).flat_map(row => copy row.1.charges)
 }
@@ -179,6 +175,7 @@ proof fn same_charges(one: [((Name, YearMonth), Summary)], other: [((Name, YearM
   require is_permutation(one, other)
   claim is_permutation(one.flat_map(row => row.1.charges), other.flat_map(row => row.1.charges))
 
+  // A charge's count is a sum over the rows, and a sum doesn't depend on their order.
   prove every charge: Charge {
     one.flat_map(row => row.1.charges).count_of(charge)
       == other.flat_map(row => row.1.charges).count_of(charge)

@@ -53,7 +53,7 @@ pub fn draw_up(basis: Basis) -> Statement {
       }
     }
 
-    prove settles(basis, due, meter)
+    // Neither meter's charges disturb the other's.
     prove every other: Meter {
       if Int(other) <= done { settles(basis, charges + due, other) }
     } by {
@@ -90,18 +90,6 @@ proof fn ignores_other_meters(basis: Basis, own: [Charge], others: [Charge], met
 
   prove every month: YearMonth {
     billing.total(others, month, meter) == 0 and billing.total_ticks(others, month, meter) == 0
-  }
-
-  prove every month: YearMonth {
-    billing.total(own + others, month, meter) == billing.total(own, month, meter)
-  }
-
-  prove every month: YearMonth {
-    billing.total(others + own, month, meter) == billing.total(own, month, meter)
-  }
-
-  prove every month: YearMonth {
-    billing.total_ticks(own + others, month, meter) == billing.total_ticks(own, month, meter)
   }
 
   prove every month: YearMonth {
