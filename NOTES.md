@@ -7,13 +7,14 @@
 - **Can a wrong report be withdrawn?** The spec has no such event, so it can't be. It can only be answered by more events.
 
 ## Rules that must always hold
-1. A closed statement never changes.
+1. A closed statement never changes, and nor do a closed month's totals or who has a statement in it.
 2. A customer's statements and adjustments add up to what timely delivery would have produced, whatever order the events came in.
 3. An event that's sent twice counts once.
 4. An event that was acknowledged is never lost or altered.
 5. The peak is the most seats in use at one instant. A seat released at the instant another is taken doesn't raise it.
 6. Every second of a resource's life is billed in just one month.
 7. Only billing staff close months and read statements.
+8. A month is closed only once every customer's whole statement is saved.
 
 ## Other rules
 - A resource is known by its customer, its meter and its name, and may start again after it has stopped.

@@ -64,22 +64,38 @@ Each meter has an `adjustment` line for every closed month that has turned out d
 | `removed`, `added` | The spans that late events replaced, and their replacements. The difference is the adjustment |
 
 ## What's proved
-Given the spans of a customer's resources:
-- A month's workers are just the worker-seconds that fall in it, and splitting at a boundary neither loses a second nor counts one twice.
-- A month's seats are the most in use at one of its instants, where a seat is no longer in use at the instant of its release.
-- A statement's charges bring what's been billed for each month that it covers to exactly that quantity. When one charge starts from where another ended, their rounded hours add up too.
+Of a statement's quantities:
+- A statement is drawn from all of its own customer's events that came before its month began to close, once each, and from all the charges on their earlier statements.
+- The same events give the same spans, in whatever order they came. Within a resource's second, only a start makes it run and only a stop ends it.
+- A month's workers are just the worker-seconds of the spans that fall in it. Each month begins where the last one ends, and splitting there neither loses a second nor counts one twice.
+- A month's seats are the most that the spans have in use at one of its instants, where a seat is no longer in use at the instant of its release.
+- With the charges of the next statement to close, every month so far has been billed exactly what those events measure in it, whenever each of them came. Its hours add up to that quantity, rounded once. A later month's draft does the same for its own month.
+- Each charge goes from what had been billed to what's now measured, and a statement charges a month and meter at most once.
+
+Of every change to the stored data, including any that's added later. These are also checked on every write:
+- No change alters or removes a saved event or a customer, touches a closed month's saved statements, or reopens a month.
+- A new event or customer counts from the open month, and a new event's customer is on the list. So once a month has begun to close, its events and its customers are fixed.
+- A statement is only saved while its month is being closed, and no part of one is removed.
 
 And of the server:
-- No change alters or removes a saved event, touches a closed month's saved statements, or reopens a month. These are also checked on every write.
-- An event is recorded just when its id is new, and a repeat changes nothing.
-- A month begins to close only when those before it are closed, and it's over by the time given. That this is the server's time is only tested.
-- A connection in the reporter's role can't close or read, and one in the staff's can't report.
+- An event is recorded just when its id is new, and a repeat changes nothing. Each report in a batch gets its own receipt, and no event is saved that wasn't in the batch.
+- A month begins to close only when those before it are closed, and it's over by the time given. It isn't refused then, at least before the year 9999.
+- A month's list of customers has each of those with a statement in it, once. A closed statement's text is its saved pages, in order.
+- A connection gets a role only if the server library accepted a token from that role's list, and keeps that role. A reporter can't close or read, and staff can't report.
+
+The proofs take the store's word for what its tables hold, and are about the calls that return.
+
+## What's checked as it runs
+A month is marked closed only if every one of its customers has a summary saved, and a summary is saved only if all of its pages are. A change that fails either check saves nothing. Given those checks, it's proved that a closed month has a whole statement for every customer whose events count in it. That proof starts from an empty store, and doesn't look at data that an earlier release saved.
 
 ## What's only tested
-Rebuilding spans from events is compared with a slow model of timely delivery, though it's proved that only a start makes a resource run and only a stop ends it. The model also checks that a statement is given the right events and earlier charges, and that its text and traces agree with its quantities. The calendar, parsing, checking tokens, races, and surviving crashes and power failures are tested too.
+- **That spans follow the rules in NOTES.md.** They're compared with a slow model of timely delivery, which has two customers, parts of hours, the seconds around each month's end, and events that come during a close. Another test shows that a resource's spans don't overlap, and that later events leave earlier spans alone.
+- **That a statement's text, its traces and `TOTALS` agree with its charges.** The model checks those too.
+- **That a close saves what it drew up, under the right customer, and finishes.** It reads and saves in many steps, and the proofs see one at a time.
+- The months' dates, parsing, that replies match their receipts, that the time given is the server's, that a wrong token is refused, races, and surviving crashes and power failures.
 
 ## Size
-A draft or a close reads each customer's whole history, one customer in memory at a time, while reports keep being accepted. On a four-core machine, test/run.py took in two million events at over 100,000 a second, and closed a month in 5 s and under 500 MB, with half of the events in one customer. Twelve million closed in 33 s. Nothing is ever deleted.
+A draft or a close reads each customer's whole history, one customer in memory at a time, while reports keep being accepted. On a four-core machine, test/run.py took in two million events at over 100,000 a second, and closed a month in 5 s and under 500 MB, with half of the events in one customer. Twelve million closed in 33 s. During a close of two million, a report has sometimes waited about 3 s. The close's last check holds reports up for 0.1 s with 20,000 customers. Nothing is ever deleted.
 
 ## The code
-In src/, **lifetimes** turns events into spans, **usage** measures those, **billing** makes charges of them, and **statements** writes those out. **state** has the stored tables and their rules, **books** says which months are closed, and **closing** closes one. **talk** handles a connection, with **access**, **protocol** and **queries**.
+In src/, **lifetimes** turns events into spans, **usage** measures those, **billing** makes charges of them, and **statements** writes those out. **state** has the stored tables, with their rules in **state_rules** and what a statement is drawn from in **state_basis**. **books** says which months are closed, and **closing** closes one. **talk** handles a connection, with **access**, **protocol** and **queries**.
