@@ -23,6 +23,12 @@ pub fn draw_up(basis: Basis) -> Statement {
   // On both meters, each month that it covers has now been billed just what the events measure.
   claim every meter: Meter { settles(basis, result.charges, meter) }
 
+  // It charges a month and meter at most once, starting from what had been billed.
+  claim result.charges.all_distinct(charge => (charge.month, charge.meter))
+  claim every charge in result.charges {
+    charge.was == billing.total(basis.earlier, charge.month, charge.meter)
+  }
+
   // It charges for no other month.
   claim every charge in result.charges { basis.since <= charge.month <= basis.month }
 
