@@ -242,6 +242,33 @@ test "each line of a stream gets its own reply, in order" {
   })
 }
 
+test "a client that sends a long backlog before it reads gets every reply" {
+  with_server(() => {
+    (role, line, expected) = each(
+      ("reporter", start_web, "OK duplicate"),
+      ("staff", "EVENT acme e1", "OK 2026-10 {start_web}"),
+    )
+    expect send("reporter", start_web) == "OK recorded"
+    replies = send(role, List.filled(15_000, line).join("\n")).lines()
+    expect replies.size == 15_000
+    expect replies.all(reply => reply == expected)
+  })
+}
+
+test "a reporter that takes minutes to begin reading still gets every reply" {
+  with_server(() => {
+    // The slow disk holds the replies back until the client has stopped listening.
+    set_disk_fault(:slow(1s))
+    backlog = sign_in("reporter") + "{start_web}\n" + "STOP\n".repeat(12_000)
+    first = write_bytes("busy", backlog, 100ms)
+    scenarios.wait(9m)
+    rest = write_bytes("busy", "", 10s)
+    expect rest.bytes().size > 64 << 10
+    expect concat([first.bytes(), rest.bytes()]).utf8_lossy()
+      == "OK reporter\nOK recorded\n" + "ERR args\n".repeat(12_000)
+  })
+}
+
 test "a report that's cut off by the end of its connection isn't recorded" {
   with_server(() => {
     _ = write_bytes("cut", "{sign_in("reporter")}{stop_web}\n{start_web}", 1s)

@@ -45,6 +45,17 @@ def stream(lines):
         return collections.Counter(replies.readline() for _ in lines)
 
 
+def send_backlog():
+    """Sends nearly 256 MB of reports before it reads any reply, as a simple client does."""
+    name = "x" * 128
+    lines = "".join(f"STOP {name} {n:0128} seats {name} 2025-03-01T00:00:00Z\n" for n in range(1000))
+    copies = (256 << 20) // len(lines)
+    connection, replies = connect("reporter")
+    connection.sendall(lines.encode() * copies)
+    connection.shutdown(socket.SHUT_WR)
+    assert replies.read() == "OK recorded\n" * 1000 + "OK duplicate\n" * 1000 * (copies - 1)
+
+
 def ask(request):
     began = time.time()
     connection, replies = connect("staff")
@@ -145,6 +156,8 @@ def main():
         assert ask("STATEMENT big 2025-02") == draft
         assert ask("STATEMENT big 2025-01") == january
         assert billed_quantities(ask("TOTALS 2025-01") + ask("TOTALS 2025-02")) == timely_quantities(lives)
+
+        send_backlog()
 
         server.terminate()
         assert server.wait(10) == 0
