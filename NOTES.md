@@ -30,4 +30,5 @@
 - Late events that leave a month's quantity as it was make no adjustment.
 - A month's hours are rounded half up to four places, and an adjustment's are the difference of two such totals.
 - Any reporter may report for any customer, and any member of staff may read any statement.
-- A connection that's silent for ten minutes is closed.
+- A connection that's silent for ten minutes is closed, and so is one that takes over 30 seconds to send a line.
+- A client is cut off if its replies have backed up and it reads none: a reporter after ten minutes, and staff after one.

@@ -31,7 +31,7 @@ October was billed eight hours, so November's statement credits two:
     usage acme 2026-11 seats peak=0
 
 ## The protocol
-A request is one line of words, of up to 1,024 bytes. A client may send many without waiting, and the replies come in order. The first line is `AUTH reporter TOKEN` or `AUTH staff TOKEN`, and gets `OK` and the role.
+A request is one line of words, of up to 1,024 bytes. A client may send up to 256 MB of them before it reads a reply, or less if the server is short of memory. The replies come in order. The first line is `AUTH reporter TOKEN` or `AUTH staff TOKEN`, and gets `OK` and the role.
 
 | A reporter sends | The reply |
 |-|-|

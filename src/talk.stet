@@ -15,6 +15,9 @@ import ./state { database }
 const max_line_size = 1_024
 const max_reports_per_change = 1_000
 
+// How many bytes of requests a client may send before it reads their replies.
+const max_backlog_size = 256 << 20
+
 pub const options: listener.Options = listener.Options {
   idle_timeout: 10m,
   request_read_timeout: 30s,
@@ -29,9 +32,12 @@ pub fn handle_connection(edit connection: listener.Connection, tokens: Tokens) {
 
   connection.mark_idle()  // A shutdown doesn't wait for a connection that is between requests.
   greeting = connection.read_line(max_line_size)
-  role =
-    access.sign_in(connection.socket, greeting, tokens) else return connection.send("ERR auth\n")
-  connection.send("OK {role.name}\n")
+  role = access.sign_in(connection.socket, greeting, tokens)
+    else return send(edit connection, "ERR auth\n")
+  send(edit connection, "OK {role.name}\n")
+
+  // A reporter may read nothing until it has sent its whole backlog.
+  if role is :reporter { connection.write_timeout = 10m }
 
   loop {
     connection.mark_idle()
@@ -39,17 +45,22 @@ pub fn handle_connection(edit connection: listener.Connection, tokens: Tokens) {
     reply = respond(edit connection, role, line) catch e {
       match e {
         // The client may be speaking another protocol, so its later lines mustn't run as commands.
-        Rejection(:unknown) => return connection.send("ERR unknown\n")
+        Rejection(:unknown) => return send(edit connection, "ERR unknown\n")
         Rejection(reason) => "ERR {reason.name}\n"
         error.Error(failure) => {
           Log.line("the store failed: {failure}")
-          return connection.send("ERR down\n")
+          return send(edit connection, "ERR down\n")
         }
       }
     }
 
-    connection.send(reply)
+    send(edit connection, reply)
   }
+}
+
+// It keeps reading, since a client that's still sending may not read until it has finished.
+fn send(edit connection: listener.Connection, reply: Str) {
+  connection.send_while_reading(reply, max_backlog_size)
 }
 
 fn respond(edit connection: listener.Connection, role: Role, line: [u8]) -> Text {
