@@ -7,6 +7,7 @@ them in a random order, and a tenth of them only arrive after January has been c
 import collections
 import os
 import random
+import select
 import socket
 import subprocess
 import time
@@ -14,6 +15,7 @@ from concurrent.futures import ThreadPoolExecutor
 
 PORT = int(os.environ["PORT"])
 EVENTS = int(os.environ.get("EVENTS", 100_000))
+CROWD = 16 if EVENTS <= 100_000 else 2  # Each of them has the big customer in memory.
 JANUARY, FEBRUARY, MARCH = 1735689600, 1738368000, 1740787200  # of 2025
 MONTHS = {"2025-01": (JANUARY, FEBRUARY), "2025-02": (FEBRUARY, MARCH)}
 
@@ -126,6 +128,24 @@ def close_while_reporting(month, line):
     print(f"meanwhile a report waited {longest:.2f} s at most")
 
 
+def expect_reports_during(request, line):
+    """Several staff make a long request at once. A system that connects mustn't wait for them."""
+    staff = [connect("staff") for _ in range(CROWD)]
+    sockets = [connection for connection, _ in staff]
+    began, longest = time.time(), 0
+    for connection in sockets:
+        connection.sendall(f"{request}\n".encode())
+    while len(select.select(sockets, [], [], 0)[0]) < len(sockets):
+        sent = time.time()
+        assert stream([line]) == {"OK duplicate\n": 1}
+        longest = max(longest, time.time() - sent)
+        time.sleep(0.01)
+    took = time.time() - began
+    print(f"{request} by {CROWD} at once: {took:.1f} s, and a report waited {longest:.2f} s at most")
+    assert all(replies.readline().startswith("OK") for _, replies in staff)
+    assert longest < took / 2
+
+
 def main():
     rng = random.Random(1)
     lives = make_lives(rng)
@@ -157,6 +177,7 @@ def main():
         assert ask("STATEMENT big 2025-01") == january
         assert billed_quantities(ask("TOTALS 2025-01") + ask("TOTALS 2025-02")) == timely_quantities(lives)
 
+        expect_reports_during("TOTALS 2025-03", timely[0])
         send_backlog()
 
         server.terminate()
