@@ -177,7 +177,9 @@ def main():
         assert ask("STATEMENT big 2025-01") == january
         assert billed_quantities(ask("TOTALS 2025-01") + ask("TOTALS 2025-02")) == timely_quantities(lives)
 
-        expect_reports_during("TOTALS 2025-03", timely[0])
+        for request in ["TOTALS 2025-03", "STATEMENT big 2025-03", "CLOSE 2025-03"]:
+            expect_reports_during(request, timely[0])
+
         send_backlog()
 
         server.terminate()
