@@ -95,7 +95,7 @@ A month is marked closed only if every one of its customers has a summary saved,
 - The months' dates, parsing, that replies match their receipts, that the time given is the server's, that a wrong token is refused, races, and surviving crashes and power failures.
 
 ## Size
-A draft or a close reads each customer's whole history, one customer in memory at a time, while reports keep being accepted. On a four-core machine, test/run.py took in two million events at over 100,000 a second, and closed a month in 5 s and under 500 MB, with half of the events in one customer. Twelve million closed in 33 s. During a close of two million, a report has sometimes waited about 3 s. The close's last check holds reports up for 0.1 s with 20,000 customers. Nothing is ever deleted.
+A draft or a close reads each customer's whole history, one customer in memory at a time, while reports keep being accepted. On a four-core machine, test/run.py took in two million events at over 100,000 a second, and closed a month in 5 s and under 500 MB, with half of the events in one customer. Twelve million closed in 33 s. The close's last check holds reports up for 0.1 s with 20,000 customers. Nothing is ever deleted.
 
 ## The code
 In src/, **lifetimes** turns events into spans, **usage** measures those, **billing** makes charges of them, and **statements** writes those out. **state** has the stored tables, with their rules in **state_rules** and what a statement is drawn from in **state_basis**. **books** says which months are closed, and **closing** closes one. **talk** handles a connection, with **access**, **protocol** and **queries**.

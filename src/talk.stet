@@ -22,6 +22,7 @@ pub const options: listener.Options = listener.Options {
   idle_timeout: 10m,
   request_read_timeout: 30s,
   shutdown_timeout: 4s,
+  queues_new_callers: false,  // A reporter mustn't wait in line behind a close or a large draft.
 }
 
 pub fn handle_connection(edit connection: listener.Connection, tokens: Tokens) {
