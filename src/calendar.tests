@@ -18,3 +18,15 @@ test "every month begins where the one before it ends" {
     expect period_of(month).until == period_of(next).from
   }
 }
+
+type Digit = Int where 0 <= it <= 9
+
+test "a time with decimals is accepted just when all of them are zeros" (
+  second: EventTime,
+  digits: List<Digit>,
+) {
+  zeros = "0".repeat(each(1..=12))
+  decimals = zeros + digits.map(digit => "{digit}").join("")
+  word = format_second(second).replace("Z", ".{decimals}{each("Z", "+00:00", "-00:00")}")
+  expect parse_second(word) == if digits.all(digit => digit == 0) { some(second) } else { none }
+}
