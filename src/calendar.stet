@@ -15,8 +15,13 @@ pub type EventTime = Second where it < end_of_time
 // seats that overlapped look like a handover.
 pub fn parse_second(word: Str) -> EventTime? {
   timestamp = time.Timestamp.parse(word) catch _ { return none }
-  (second, nanoseconds) = timestamp.to_parts()
-  if nanoseconds == 0 { second } else { none }
+  if has_fraction(word) { none } else { timestamp.to_parts().0 }
+}
+
+// This looks at the text, since a Timestamp drops the decimals after the ninth.
+fn has_fraction(word: Str) -> Bool {
+  (_, decimals) = word.cut('.')
+  decimals?.trim_start_chars("0").get(0) is some('1'..='9')
 }
 
 pub fn format_second(second: Second) -> Text {
