@@ -73,6 +73,19 @@ test "whatever fails, an acknowledged event is kept" {
   })
 }
 
+test "a repeat isn't acknowledged while the first copy is still on its way to the disk" {
+  with_server(() => {
+    set_disk_fault(:slow(2s))
+    _ = write_bytes("first", "{sign_in("reporter")}{start_web}\n", 100ms)
+    expect send("reporter", start_web) == "OK duplicate"
+
+    power_loss()
+    set_disk_fault(:ok)
+    start([])
+    expect send("staff", "EVENT acme e1") == "OK 2026-10 {start_web}"
+  })
+}
+
 test "an event that can't be saved isn't acknowledged" {
   with_server(() => {
     set_disk_fault(:full)
