@@ -80,8 +80,8 @@ Of every change to the stored data, including any that's added later. These are 
 And of the server:
 - An event is recorded just when its id is new, and a repeat changes nothing. Each report in a batch gets its own receipt, and no event is saved that wasn't in the batch.
 - A month begins to close only when those before it are closed, and it's over by the time given. It isn't refused then, at least before the year 9999.
-- A month's list of customers has each of those with a statement in it, once. A closed statement's text is its saved pages, in order.
-- A connection gets a role only if the server library accepted a token from that role's list, and keeps that role. A reporter can't close or read, and staff can't report.
+- A month's list of customers has each of those with a statement in it, once. A close gets parts to save for each statement that isn't saved yet. A closed statement's text is its saved pages, in order.
+- A connection gets a role only if the server library accepted a token from that role's list, and keeps that role. A reporter can't close or read, staff can't report, and a client that hasn't signed in can't reach the store.
 
 The proofs take the store's word for what its tables hold, and are about the calls that return.
 

@@ -33,6 +33,9 @@ fn save(month: YearMonth, parts: [(Name, Part)]) {
 
 // Returns the parts of a customer's statement, in the order that they have to be saved.
 pub fn parts_to_save(state: State, customer: Name, month: YearMonth) -> List<Part> {
+  // Only a statement that's already saved is skipped.
+  claim result.is_empty() == state.has_summary(customer, month)
+
   // The pages come in order, and then a summary that counts them, and charges up to the month's
   // end.
   claim every index in 0..result.size - 1 { result[index] is :page(number, _) and number == index }

@@ -204,6 +204,10 @@ fn State.has_pages(self, customer: Name, month: YearMonth, count: Size) -> Bool 
   true
 }
 
+pub spec fn State.has_summary(self, customer: Name, month: YearMonth) -> Bool {
+  @summaries.row((customer, month)) is not none
+}
+
 pub fn State.summary(self, customer: Name, month: YearMonth) -> Summary? {
   @summaries.get((customer, month))
 }

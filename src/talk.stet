@@ -3,6 +3,7 @@ import error
 import net
 import server/listener
 import server/rules
+import server/saved_state
 import server/store
 import ./access { Role, Tokens }
 import ./closing
@@ -30,6 +31,9 @@ pub fn handle_connection(edit connection: listener.Connection, tokens: Tokens) {
   claim before respond(_, acting, _) {
     last access.sign_in returned some(given) and given == acting
   }
+
+  // Nothing else on a connection reaches the store, so a client that hasn't signed in can't.
+  claim never uses saved_state.Store except [respond]
 
   connection.mark_idle()  // A shutdown doesn't wait for a connection that is between requests.
   greeting = connection.read_line(max_line_size)
@@ -67,6 +71,7 @@ fn send(edit connection: listener.Connection, reply: Str) {
 fn respond(edit connection: listener.Connection, role: Role, line: [u8]) -> Text {
   claim if role is not :staff { closing.close never called and queries.run never called }
   claim if role is not :reporter { record never called }
+  claim never uses saved_state.Database.change except [record, closing.close]
 
   request = protocol.parse(line)
   if not access.may(role, request) { fail Rejection.denied }
