@@ -66,7 +66,7 @@ Each meter has an `adjustment` line for every closed month that has turned out d
 ## What's proved
 Of a statement's quantities:
 - A statement is drawn from all of its own customer's events that came before its month began to close, once each, and from all the charges on their earlier statements.
-- The same events give the same spans, in whatever order they came. Within a resource's second, only a start makes it run and only a stop ends it.
+- The same events give the same spans, in whatever order they came. No span comes before a start of its own resource, on its own meter.
 - A month's workers are just the worker-seconds of the spans that fall in it. Each month begins where the last one ends, and splitting there neither loses a second nor counts one twice.
 - A month's seats are the most that the spans have in use at one of its instants, where a seat is no longer in use at the instant of its release.
 - With the charges of the next statement to close, every month so far has been billed exactly what those events measure in it, whenever each of them came. Its hours add up to that quantity, rounded once. A later month's draft does the same for its own month.
@@ -89,7 +89,7 @@ The proofs take the store's word for what its tables hold, and are about the cal
 A month is marked closed only if every one of its customers has a summary saved, and a summary is saved only if all of its pages are. A change that fails either check saves nothing. Given those checks, it's proved that a closed month has a whole statement for every customer whose events count in it. That proof starts from an empty store, and doesn't look at data that an earlier release saved.
 
 ## What's only tested
-- **That spans follow the rules in NOTES.md.** They're compared with a slow model of timely delivery, which has two customers, parts of hours, the seconds around each month's end, and events that come during a close. Another test shows that a resource's spans don't overlap, and that later events leave earlier spans alone.
+- **That spans follow the other rules in NOTES.md,** including that a started resource has any, their sizes, and where they end. It's proved that only a start or a stop changes whether a resource runs within one second, but not how those seconds are joined up. Spans are compared with a slow model of timely delivery, which has two customers, parts of hours, the seconds around each month's end, and events that come during a close. Another test shows that a resource's spans don't overlap, and that later events leave earlier spans alone.
 - **That a statement's text, its traces and `TOTALS` agree with its charges.** The model checks those too.
 - **That a close saves what it drew up, under the right customer, and finishes.** It reads and saves in many steps, and the proofs see one at a time.
 - The months' dates, parsing, that replies match their receipts, that the time given is the server's, that a wrong token is refused, races, and surviving crashes and power failures.

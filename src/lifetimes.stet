@@ -16,9 +16,27 @@ pub data Span {
 // Returns the spans of one customer's resources on a meter, by resource and then by time. Whatever
 // is still running at `horizon` is cut off there.
 pub fn spans(reports: [Report], meter: Meter, horizon: Second) -> List<Span> {
+  // Nobody is billed for a resource until it has been started, on this meter.
+  claim every span in result {
+    any report in reports { report.event.meter == meter and is_start_of(report, span) }
+  }
+
   var relevant = reports.filter(report => report.event.meter == meter and report.event.at < horizon)
   relevant.sort_by(report => (report.event.resource[..], report.event.at, report.id[..]))
-  relevant.chunks_by(report => report.event.resource[..]).flat_map(own => lifetime(own, horizon))
+  prove every report in relevant { reports.has(report) and report.event.meter == meter }
+  lived =
+    relevant.chunks_by(report => report.event.resource[..]).flat_map(own => lifetime(own, horizon))
+  prove every span in lived {
+    any report in relevant { is_start_of(report, span) }
+  }
+
+  lived
+}
+
+// Whether a report starts a span's resource, no later than the span begins.
+spec fn is_start_of(report: Report, span: Span) -> Bool {
+  event = report.event
+  event.action is :start(_) and event.resource == span.resource and event.at <= span.from
 }
 
 // The same events give the same spans, with the same traces, in whatever order they came.
@@ -29,8 +47,21 @@ pub proof fn order_is_ignored(one: [Report], other: [Report], meter: Meter, hori
 
 // `reports` are one resource's, in order of time.
 fn lifetime(reports: [Report], horizon: Second) -> List<Span> {
+  proved require every report in reports { report.event.resource == reports[0].event.resource }
+  claim every span in result {
+    any report in reports { is_start_of(report, span) }
+  }
+
   var lived = List<Span>(), running: Span? = none
   for together in reports.chunks_by(report => report.event.at) {
+    invariant every span in lived {
+      any report in reports { is_start_of(report, span) }
+    }
+
+    invariant if running is some(span) {
+      any report in reports { is_start_of(report, span) }
+    }
+
     first = together[0].event
     ids = together.map(report => report.id)
     size = size_after(running?.units, together.map(report => report.event.action))
