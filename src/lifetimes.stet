@@ -54,10 +54,6 @@ fn lifetime(reports: [Report], horizon: Second) -> List<Span> {
 
   var lived = List<Span>(), running: Span? = none
   for together in reports.chunks_by(report => report.event.at) {
-    invariant every span in lived {
-      any report in reports { is_start_of(report, span) }
-    }
-
     invariant if running is some(span) {
       any report in reports { is_start_of(report, span) }
     }
