@@ -51,7 +51,7 @@ A request is one line of words, of up to 1,024 bytes. A client may send up to 25
 - A meter is `workers` or `seats`. A size is how many of them the resource has, from 0 to 1,000,000.
 - A time is RFC 3339, in whole seconds. A month is `YYYY-MM`, in UTC.
 
-A request that's refused gets `ERR` and a word, and changes nothing. src/rejection.stet explains most of the words. The rest close the connection: `auth`, `long` (the line), `full` (too many clients) and `down` (the store failed), as does `unknown`. After `ERR down` or a lost connection, send again whatever wasn't answered. Every request is safe to repeat, and repeating `CLOSE` finishes one that was interrupted.
+A request that's refused gets `ERR` and a word, and changes nothing. src/rejection.stet explains most of the words. The rest close the connection: `auth`, `long` (the line), `full` (too many clients) and `down` (the store failed), as does `unknown`. A request that gets `ERR down` may or may not have been saved, so send it again, and after that or a lost connection, whatever wasn't answered. Every request is safe to repeat, and repeating `CLOSE` finishes one that was interrupted.
 
 ### Reading a statement
 Each meter has an `adjustment` line for every closed month that has turned out differently, and then a `usage` line. Bill their `hours` or `peak`. `seconds` is exact worker-seconds, and `was` and `now` are the adjusted month's whole quantity, in worker-seconds or seats. The indented lines are the trace:
@@ -80,7 +80,7 @@ Of every change to the stored data, including any that's added later. These are 
 And of the server:
 - An event is recorded just when its id is new, and a repeat changes nothing. Each report in a batch gets its own receipt, and no event is saved that wasn't in the batch.
 - A month begins to close only when those before it are closed, and it's over by the time given. It isn't refused then, at least before the year 9999.
-- A month's list of customers has each of those with a statement in it, once. A close gets parts to save for each statement that isn't saved yet. A closed statement's text is its saved pages, in order.
+- A month's list of customers has each of those with a statement in it, once. When a close asks for a customer's statement, it's given none only if that's saved already. A closed statement's text is its saved pages, in order.
 - A connection gets a role only if the server library accepted a token from that role's list, and keeps that role. A reporter can't close or read, staff can't report, and a client that hasn't signed in can't reach the store.
 
 The proofs take the store's word for what its tables hold, and are about the calls that return.
@@ -95,7 +95,9 @@ A month is marked closed only if every one of its customers has a summary saved,
 - The months' dates, parsing, that replies match their receipts, that the time given is the server's, that a wrong token is refused, races, and surviving crashes and power failures.
 
 ## Size
-A draft or a close reads each customer's whole history, one customer in memory at a time, while reports keep being accepted. On a four-core machine, test/run.py took in two million events at over 100,000 a second, and closed a month in 5 s and under 500 MB, with half of the events in one customer. Twelve million closed in 33 s. The close's last check holds reports up for 0.1 s with 20,000 customers. Nothing is ever deleted.
+A draft or a close reads each customer's whole history, one customer in memory at a time, while reports keep being accepted. On a four-core machine, test/run.py took in two million events at over 100,000 a second, and closed a month in 5 s and under 500 MB, with half of the events in one customer. Twelve million closed in 33 s. The close's last check holds reports up for 0.1 s with 20,000 customers, and for 3 s with a million.
+
+Nothing is ever deleted, so the largest customer's history has to fit in memory, once for each draft or close that's running. Three million events in one customer took 2 GB. If it doesn't fit, that connection is reset. A close then stays unfinished, with no drafts for anyone, until it's repeated on a server with more memory. Reports are still accepted.
 
 ## The code
 In src/, **lifetimes** turns events into spans, **usage** measures those, **billing** makes charges of them, and **statements** writes those out. **state** has the stored tables, with their rules in **state_rules** and what a statement is drawn from in **state_basis**. **books** says which months are closed, and **closing** closes one. **talk** handles a connection, with **access**, **protocol** and **queries**.
