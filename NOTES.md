@@ -29,6 +29,7 @@
 - An event dated in the future is accepted, and takes effect at its time.
 - The open month is the first that hasn't begun to close, even if it has ended. Only its statement has adjustments.
 - A draft counts up to the server's present time. There are no drafts while a close is unfinished.
+- A close that loses its connection may still take effect, even after a later request has been given a draft.
 - A customer has a statement for every month from the one that was open when their first event arrived, even if it's all zeros.
 - An adjustment lists all of a changed resource's late events up to that month's end, so one event may be listed under several months.
 - Late events that leave a month's quantity as it was make no adjustment.

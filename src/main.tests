@@ -173,10 +173,30 @@ test "whatever fails, a close can be finished, and a statement that was seen clo
     expect send("staff", "CLOSE 2026-10") == "OK closed"
     if is_closed { expect send("staff", "STATEMENT acme 2026-10") == seen }
 
+    // A close that lost its connection may have begun since the draft was read.
+    arrival = send("staff", "EVENT acme e2")
+    is_timely = is_untouched and arrival == "OK 2026-10 {stop_web}"
+    expect is_timely or arrival == "OK 2026-11 {stop_web}"
+
     charges = worker_charges("acme", "2026-10") + worker_charges("acme", "2026-11")
-    expect charges == if is_untouched { [usage_until_stop] } else { [usage_until_midnight, credit] }
+    expect charges == if is_timely { [usage_until_stop] } else { [usage_until_midnight, credit] }
     expect worker_charges("bolt", "2026-10")
       == ["usage bolt 2026-10 workers hours=1.0000 seconds=3600"]
+  })
+}
+
+test "a close that loses its connection still takes effect, even after a draft was read" {
+  with_server(() => {
+    expect send("reporter", start_web) == "OK recorded"
+    set_disk_fault(:slow(1s))
+    _ = write_bytes("lost", "{sign_in("staff")}CLOSE 2026-10\n", 100ms)
+    close("lost")
+    expect send("staff", "STATEMENT acme 2026-10").starts_with("OK 3 draft\n")
+
+    expect send("reporter", stop_web) == "OK recorded"
+    expect send("staff", "CLOSE 2026-10") == "OK closed"
+    expect worker_charges("acme", "2026-10") + worker_charges("acme", "2026-11")
+      == [usage_until_midnight, credit]
   })
 }
 
