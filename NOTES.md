@@ -1,24 +1,38 @@
 # Notes
 
 ## Open questions
-- **Is a part of an hour charged as a whole one?** The spec says "by the hour". Workers are metered to the second, and a statement gives exact worker-seconds beside the hours, so nothing is rounded up.
-- **Whose midnight ends a month?** It's UTC's, for every customer.
-- **What if a start's stop never comes?** The resource runs, and is billed, until a stop is reported. That may come at any time, and the excess is then credited.
-- **Can a wrong report be withdrawn?** The spec has no such event, so it can't be. It can only be answered by more events.
-- **Does an event that's sent twice keep its id?** It's assumed to. Under a new id it's another event, which matters if its resource both starts and stops in that second: two starts outweigh the stop, and the resource is billed until another stop comes. The alternative is to count identical reports once whatever their ids, which would misread a real start, stop and start.
-- **Should one customer be able to hold up a close?** A month closes for everyone or for nobody, so it waits for a customer whose history doesn't fit in memory. The alternatives are to close each customer separately, or to limit how far back a late event may reach, so that old events can be dropped.
+- **In what order did the events that an earlier release saved arrive?** `withdrawn` lines go in order of arrival, but that release saved only the month that was open. Among the events of one such month, its events are taken to have come first, in order of id.
 
 ## Rules that must always hold
 1. A closed statement never changes, and nor do a closed month's totals or who has a statement in it.
-2. A customer's statements and adjustments add up to what timely delivery would have produced, whatever order the events came in.
+2. A customer's statements and adjustments add up to what timely delivery of just the events that aren't withdrawn would have produced, in whatever order reports, withdrawals and closes came.
 3. An event that's sent twice counts once.
 4. An event that was acknowledged is never lost or altered.
 5. The peak is the most seats in use at one instant. A seat released at the instant another is taken doesn't raise it.
 6. Every second of a resource's life is billed in just one month.
-7. Only billing staff close months and read statements.
+7. Only billing staff close months, withdraw events, and read statements and suspects.
 8. A month is closed only once every customer's whole statement is saved.
+9. An acknowledged withdrawal is never lost, altered or undone, and its event stays on record as it was reported.
+10. No withdrawal changes the statements or totals of a month that has begun to close.
 
 ## Other rules
+### Settled by the owner
+- Workers are metered to the second, so no part of an hour is rounded up.
+- Months are UTC's, for every customer.
+- A resource is billed until its stop comes.
+- Senders keep an event's id. Under a new id it's another event.
+- A month closes for everyone together, and there's no limit on how late an event may be.
+- A late event is listed under each month that it adjusts.
+- At most 20,000 customers are expected, so the close's last check may hold up reports while it looks at each.
+
+### Withdrawals and suspects
+- A withdrawal counts from the month that's open when it arrives. An event that arrives and is withdrawn while one month is open appears in no statement.
+- A withdrawn event keeps its id, and its customer keeps their statements, even if they're all zeros.
+- `by=` gives the name that the token had at the withdrawal, just as it's written there. It may have spaces, or letters outside ASCII.
+- Suspects are judged on every event that's received and not withdrawn, whatever its date and whichever months are closed. A resource of size 0 is still running.
+- A list of suspects shows one moment, however long it takes to send.
+
+### Lifetimes, statements and connections
 - A resource is known by its customer, its meter and its name, and may start again after it has stopped.
 - Only a start makes a resource run. A resize or a stop of one that isn't running is kept, and takes effect if an earlier start turns up.
 - A start of a resource that's already running sets its size.
@@ -31,8 +45,8 @@
 - A draft counts up to the server's present time. There are no drafts while a close is unfinished.
 - A close that loses its connection may still take effect, even after a later request has been given a draft.
 - A customer has a statement for every month from the one that was open when their first event arrived, even if it's all zeros.
-- An adjustment lists all of a changed resource's late events up to that month's end, so one event may be listed under several months.
-- Late events that leave a month's quantity as it was make no adjustment.
+- An adjustment lists all of a changed resource's late and newly withdrawn events up to that month's end. The late ones are in order of id, and the withdrawn ones in order of arrival.
+- Late events and withdrawals that leave a month's quantity as it was make no adjustment.
 - A month's hours are rounded half up to four places, and an adjustment's are the difference of two such totals.
 - Any reporter may report for any customer, and any member of staff may read any statement.
 - A connection that's silent for ten minutes is closed, and so is one that takes over 30 seconds to send a line.
