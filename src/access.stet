@@ -6,6 +6,9 @@ import ./protocol { Request }
 
 pub type Role = reporter | staff
 
+// A client that has signed in, and the name on its token.
+pub data Caller { role: Role, name: Text }
+
 pub data Tokens { reporters: config.Tokens, staff: config.Tokens }
 
 pub fn read_tokens() -> Tokens {
@@ -19,11 +22,12 @@ pub fn read_tokens() -> Tokens {
 }
 
 // Returns none unless the line is "AUTH role token", with a token for that role.
-pub fn sign_in(socket: net.Conn, line: [u8], tokens: Tokens) -> Role? {
-  // A role is only given for a token that was found among that role's own.
+pub fn sign_in(socket: net.Conn, line: [u8], tokens: Tokens) -> Caller? {
+  // A role is only given for a token that was found among that role's own, and with its name.
   claim if result is some(given) {
-    any auth_throttle.verify_token_text(_, _, listed) returned :valid(_) {
-      identical(listed, if given is :staff { tokens.staff } else { tokens.reporters })
+    any auth_throttle.verify_token_text(_, _, listed) returned :valid(owner) {
+      given.name == owner
+        and identical(listed, if given.role is :staff { tokens.staff } else { tokens.reporters })
     }
   }
 
@@ -34,7 +38,8 @@ pub fn sign_in(socket: net.Conn, line: [u8], tokens: Tokens) -> Role? {
     :staff => tokens.staff
   }
 
-  if auth_throttle.verify_token_text(socket, token, accepted) is :valid(_) { role } else { none }
+  :valid(name) = auth_throttle.verify_token_text(socket, token, accepted) else return none
+  Caller { role, name }
 }
 
 pub table may(role: Role, request: Request) -> Bool {

@@ -5,7 +5,7 @@ import server/listener
 import server/rules
 import server/saved_state
 import server/store
-import ./access { Role, Tokens }
+import ./access { Caller, Tokens }
 import ./closing
 import ./events { Report }
 import ./protocol
@@ -27,7 +27,7 @@ pub const options: listener.Options = listener.Options {
 }
 
 pub fn handle_connection(edit connection: listener.Connection, tokens: Tokens) {
-  // Each request is answered in the role that the connection signed in with.
+  // Each request is answered with the role and the name that the connection signed in with.
   claim before respond(_, acting, _) {
     last access.sign_in returned some(given) and given == acting
   }
@@ -37,17 +37,17 @@ pub fn handle_connection(edit connection: listener.Connection, tokens: Tokens) {
 
   connection.mark_idle()  // A shutdown doesn't wait for a connection that is between requests.
   greeting = connection.read_line(max_line_size)
-  role = access.sign_in(connection.socket, greeting, tokens)
+  caller = access.sign_in(connection.socket, greeting, tokens)
     else return send(edit connection, "ERR auth\n")
-  send(edit connection, "OK {role.name}\n")
+  send(edit connection, "OK {caller.role.name}\n")
 
   // A reporter may read nothing until it has sent its whole backlog.
-  if role is :reporter { connection.write_timeout = 10m }
+  if caller.role is :reporter { connection.write_timeout = 10m }
 
   loop {
     connection.mark_idle()
     line = connection.read_line(max_line_size)
-    reply = respond(edit connection, role, line) catch e {
+    reply = respond(edit connection, caller, line) catch e {
       match e {
         // The client may be speaking another protocol, so its later lines mustn't run as commands.
         Rejection(:unknown) => return send(edit connection, "ERR unknown\n")
@@ -68,13 +68,13 @@ fn send(edit connection: listener.Connection, reply: Str) {
   connection.send_while_reading(reply, max_backlog_size)
 }
 
-fn respond(edit connection: listener.Connection, role: Role, line: [u8]) -> Text {
-  claim if role is not :staff { closing.close never called and queries.run never called }
-  claim if role is not :reporter { record never called }
+fn respond(edit connection: listener.Connection, caller: Caller, line: [u8]) -> Text {
+  claim if caller.role is not :staff { closing.close never called and queries.run never called }
+  claim if caller.role is not :reporter { record never called }
   claim never uses saved_state.Database.change except [record, closing.close]
 
   request = protocol.parse(line)
-  if not access.may(role, request) { fail Rejection.denied }
+  if not access.may(caller.role, request) { fail Rejection.denied }
 
   match request {
     :report(report) => record([report] + take_waiting_reports(edit connection))
