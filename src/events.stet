@@ -1,4 +1,5 @@
-// What the service's systems report.
+// What the service's systems report, and what staff take back.
+import time { YearMonth }
 import ./calendar { EventTime }
 
 // The name of a customer, a resource or an event.
@@ -35,3 +36,12 @@ pub fn Report.line(self) -> Text {
     :stop => "STOP {subject}"
   }
 }
+
+// Takes an event back for good.
+pub data Withdrawal {
+  open_month: YearMonth,  // The month that was open when it arrived, and from which it counts.
+  staff: Text,            // The name on their token, which needn't be a Name.
+  reason: Name,
+}
+
+pub fn Withdrawal.who_and_why(self) -> Text { "by={@staff} reason={@reason}" }

@@ -7,8 +7,9 @@ import server/store
 import ./billing { Charge }
 import ./books { Books }
 import ./calendar { Second }
-import ./events { Event, Meter, Name, Report }
+import ./events { Event, Meter, Name, Report, Withdrawal }
 import ./lifetimes
+import ./rejection { Rejection }
 import ./statements { Basis, Statement }
 
 // An event, and the month that was open when it arrived.
@@ -26,6 +27,7 @@ pub type State {
   saved_books: Books? = none,
   customers: store.Table<Name, Customer> = store.Table(),
   events: store.Table<(Name, Name), Arrival, store.OnDisk> = store.Table(),
+  withdrawals: store.Table<(Name, Name), Withdrawal, store.OnDisk> = store.Table(),
   summaries: store.Table<(Name, YearMonth), Summary, store.OnDisk> = store.Table(),
   pages: store.Table<(Name, YearMonth, Int), Text, store.OnDisk> = store.Table(),
 }
@@ -145,6 +147,47 @@ spec fn adds_to_open_month(before: State, after: State) -> Bool {
 }
 
 pub fn State.arrival(self, customer: Name, id: Name) -> Arrival? { @events.get((customer, id)) }
+
+// ## Withdrawals
+
+pub type WithdrawalReceipt = withdrawn | duplicate
+
+pub fn State.withdraw(
+  edit self,
+  customer: Name,
+  id: Name,
+  staff: Str,
+  reason: Name,
+) -> WithdrawalReceipt {
+  // Any event can be withdrawn, once. A repeat or a refusal changes nothing.
+  claim fails == ((old @events).row((customer, id)) is none)
+  claim if succeeds {
+    (result is :withdrawn) == ((old @withdrawals).row((customer, id)) is none)
+  }
+
+  claim if fails or result is :duplicate { identical(self, old self) }
+
+  // It's saved with who asked, why, and the month that's open, and nothing else changes.
+  claim if succeeds and result is :withdrawn {
+    @withdrawals.row((customer, id)) is some(saved)
+      and saved.staff == staff
+      and saved.reason == reason
+      and saved.open_month == @saved_books?.open
+  }
+
+  claim @withdrawals.differs_only_at(old @withdrawals, (customer, id))
+  claim identical(self, State { ..old self, withdrawals: @withdrawals })
+
+  key = (customer, id)
+  if not @events.has(key) { fail Rejection.missing }
+  if @withdrawals.has(key) { return :duplicate }
+  @withdrawals.insert(key, Withdrawal { open_month: @books().open, staff, reason })
+  :withdrawn
+}
+
+pub fn State.withdrawal(self, customer: Name, id: Name) -> Withdrawal? {
+  @withdrawals.get((customer, id))
+}
 
 // ## Statements
 

@@ -72,6 +72,32 @@ test "a customer can join from the open month, but can't join, leave or be moved
   expect not is_allowed(state => state.customers.remove("acme"))
 }
 
+fn withdrawn_in(open_month: YearMonth) -> Withdrawal {
+  Withdrawal { open_month, staff: "ann", reason: "typo" }
+}
+
+test "a new withdrawal counts from the open month, and is of a saved event" {
+  (id, month) = (each("e1", "e2"), each(october, november, december))
+  expect is_allowed(state => state.withdrawals.put(("acme", id), withdrawn_in(month)))
+    == (id == "e1" and month == november)
+  expect is_allowed_from(
+    closing_november(),
+    state => state.withdrawals.put(("acme", id), withdrawn_in(month)),
+  ) == (id == "e1" and month == december)
+}
+
+test "a withdrawal can't be changed or removed, and nor can its event" {
+  var before = in_november()
+  expect before.withdraw("acme", "e1", "ann", "typo") == :withdrawn
+  expect before.withdraw("acme", "e1", "bob", "other") == :duplicate
+  expect before.withdrawal("acme", "e1") == withdrawn_in(november)
+
+  other = Withdrawal { ..withdrawn_in(november), staff: "bob" }
+  expect not is_allowed_from(before, state => state.withdrawals.put(("acme", "e1"), other))
+  expect not is_allowed_from(before, state => state.withdrawals.remove(("acme", "e1")))
+  expect not is_allowed_from(before, state => state.events.remove(("acme", "e1")))
+}
+
 test "a closed month's statements can't be changed, removed or added to" {
   summary = Summary { charges: [], page_count: 0 }
   expect not is_allowed(state => state.pages.put(("acme", october, each(0, 1)), "other"))

@@ -33,6 +33,22 @@ pub State is saved_state.Stored {
       tx.keeps_rule("a new customer's statements begin with the open month", customers_are_current)
     proved require kept_customers_are_current
 
+    withdrawals_are_fixed = after.withdrawals.all_old_rows(before.withdrawals, _ => false)
+    kept_withdrawals_are_fixed =
+      tx.keeps_rule("a withdrawal is never changed or removed", withdrawals_are_fixed)
+    proved require kept_withdrawals_are_fixed
+
+    withdrawals_are_current = after.withdrawals.all_changes(
+      before.withdrawals,
+      (key, _, withdrawal) => { withdrawal?.open_month == open and after.events.has(key) },
+    )
+
+    kept_withdrawals_are_current = tx.keeps_rule(
+      "a new withdrawal counts from the open month, for a saved event",
+      withdrawals_are_current,
+    )
+    proved require kept_withdrawals_are_current
+
     summaries_are_fixed =
       after.summaries.all_changes(before.summaries, (key, _, _) => not before.is_closed(key.1))
     pages_are_fixed =
