@@ -7,10 +7,11 @@ import ./state { State }
 
 pub const now = calendar.parse_second("2027-01-06T00:00:00Z") else panic("that's a time")
 
-// Handles a request as talk.stet does, but without a disk, and at the time `now`.
+// Handles a request as talk.stet does, but without a disk, at the time `now`, and for ann.
 pub fn send(edit state: State, line: Str) -> Text {
   reply = match protocol.parse(line) {
     :report(report) => "OK {state.record(report).name}"
+    :withdraw(customer, id, reason) => "OK {state.withdraw(customer, id, "ann", reason).name}"
     :close(month) => {
       state.begin_closing(month, now)
       for customer in state.customers_in(month) {

@@ -15,7 +15,7 @@ fn with_server(scenario: fn()) {
     "--first-month",
     "2026-10",
     "REPORTER_TOKENS=fleet:reporter-0123456789abcdef",
-    "STAFF_TOKENS=ann:staff-0123456789abcdef",
+    "STAFF_TOKENS=ann:staff-0123456789abcdef,bob:bob-0123456789abcdef",
   ]
 
   scenarios.run(main, settings: settings, () => {
@@ -30,16 +30,19 @@ fn set_clock(to: Str) {
 }
 
 // Sends lines on a new connection, and returns the reply, which is empty if there wasn't one. The
-// connection signs in first, in the role that its name begins with.
+// connection signs in first, with the token that its name begins with.
 fn send(connection: Str, lines: Str) -> Text {
-  (role, _) = connection.cut(' ')
-  _ = write_bytes(connection, sign_in(role), 10s)
+  (who, _) = connection.cut(' ')
+  _ = write_bytes(connection, sign_in(who), 10s)
   reply = write_bytes(connection, "{lines}\n", 10s)
   close(connection)
   reply.bytes().utf8_lossy().trim_end()
 }
 
-fn sign_in(role: Str) -> Text { "AUTH {role} {role}-0123456789abcdef\n" }
+fn sign_in(who: Str) -> Text {
+  role = if who == "reporter" { "reporter" } else { "staff" }
+  "AUTH {role} {who}-0123456789abcdef\n"
+}
 
 const start_web = "START acme e1 workers web 2026-10-31T22:00:00Z 2"
 
@@ -246,6 +249,7 @@ test "a reporter can only report, and staff can't" {
     expect send("staff", start_web) == "ERR denied"
     expect send("reporter", start_web) == "OK recorded"
     for line in [
+      "WITHDRAW acme e1 typo",
       "CLOSE 2026-10",
       "STATEMENT acme 2026-10",
       "TOTALS 2026-10",
@@ -307,5 +311,71 @@ test "a report that's cut off by the end of its connection isn't recorded" {
     _ = write_bytes("cut", "{sign_in("reporter")}{stop_web}\n{start_web}", 1s)
     close("cut")
     expect send("reporter", "{stop_web}\n{start_web}0") == "OK duplicate\nOK recorded"
+  })
+}
+
+// ## Withdrawals
+
+const wrong_resize = "RESIZE acme e3 workers web 2026-10-31T21:00:00Z 200"
+const withdraw_resize = "WITHDRAW acme e3 case-17"
+const wrong_usage = "usage acme 2026-10 workers hours=402.0000 seconds=1447200"
+const right_usage = "usage acme 2026-10 workers hours=6.0000 seconds=21600"
+
+const correction =
+  "adjustment acme 2026-10 workers hours=-396.0000 seconds=-1425600 was=1447200 now=21600"
+
+fn report_wrong_size() {
+  lines = "START acme e1 workers web 2026-10-31T20:00:00Z 2\n{stop_web}\n{wrong_resize}"
+  expect send("reporter", lines) == "OK recorded\nOK recorded\nOK recorded"
+}
+
+test "whatever fails, an acknowledged withdrawal is kept" {
+  with_server(() => {
+    report_wrong_size()
+    reply = simulate(() => send("staff", withdraw_resize))
+    again = send("staff", withdraw_resize)
+    expect again == "OK duplicate" or (again == "OK withdrawn" and reply != "OK withdrawn")
+
+    power_loss()
+    start([])
+    expect send("staff", "EVENT acme e3")
+      == "OK 2026-10 {wrong_resize} withdrawn=2026-10 by=ann reason=case-17"
+    expect worker_charges("acme", "2026-10") == [right_usage]
+  })
+}
+
+test "neither a withdrawal nor its repeat is acknowledged until it's on the disk" {
+  with_server(() => {
+    report_wrong_size()
+    set_disk_fault(:slow(2s))
+    expect write_bytes("first", "{sign_in("staff")}{withdraw_resize}\n", 100ms).bytes()
+      == "OK staff\n"
+    expect send("bob", "WITHDRAW acme e3 other") == "OK duplicate"
+
+    power_loss()
+    set_disk_fault(:ok)
+    start([])
+    expect send("staff", "EVENT acme e3").ends_with(" by=ann reason=case-17")
+  })
+}
+
+test "of two withdrawals that race a close, one counts: on the statement, or as an adjustment" {
+  with_server(() => {
+    report_wrong_size()
+    requests = [
+      ("staff 1", withdraw_resize),
+      ("staff 2", "CLOSE 2026-10"),
+      ("bob", "WITHDRAW acme e3 other"),
+    ]
+    replies = simulate(only: [], () => tasks.map(requests, ((name, line)) => send(name, line)))
+    expect replies.sorted() == ["OK closed", "OK duplicate", "OK withdrawn"]
+
+    charges = worker_charges("acme", "2026-10") + worker_charges("acme", "2026-11")
+    expect charges == [right_usage] or charges == [wrong_usage, correction]
+
+    month = if charges == [right_usage] { "2026-10" } else { "2026-11" }
+    winner = if replies[0] == "OK withdrawn" { "ann reason=case-17" } else { "bob reason=other" }
+    expect send("staff", "EVENT acme e3")
+      == "OK 2026-10 {wrong_resize} withdrawn={month} by={winner}"
   })
 }

@@ -4,7 +4,11 @@ import ./calendar
 import ./events { Action, Event, Meter, Name, Report, Units }
 import ./rejection { Rejection }
 
-pub type Request = report(Report) | close(YearMonth) | query(Query)
+pub type Request =
+  | report(Report)
+  | withdraw(customer: Name, id: Name, reason: Name)
+  | close(YearMonth)
+  | query(Query)
 
 pub type Query =
   | statement(customer: Name, month: YearMonth)
@@ -18,6 +22,8 @@ pub fn parse(line: [u8]) -> Request {
     ["START", _, _, _, _, _, units] => :report(parse_report(words, :start(parse_units(units))))
     ["RESIZE", _, _, _, _, _, units] => :report(parse_report(words, :resize(parse_units(units))))
     ["STOP", _, _, _, _, _] => :report(parse_report(words, :stop))
+    ["WITHDRAW", customer, id, reason] =>
+      :withdraw(parse_name(customer), parse_name(id), parse_name(reason))
     ["CLOSE", month] => :close(parse_month(month))
     ["STATEMENT", customer, month] => :query(:statement(parse_name(customer), parse_month(month)))
     ["TOTALS", month] => :query(:totals(parse_month(month)))
@@ -29,7 +35,8 @@ pub fn parse(line: [u8]) -> Request {
 }
 
 fn is_command(word: Str) -> Bool {
-  word is "START" | "RESIZE" | "STOP" | "CLOSE" | "STATEMENT" | "TOTALS" | "EVENT" | "STATUS"
+  word is "START" | "RESIZE" | "STOP" | "WITHDRAW" | "CLOSE"
+    or word is "STATEMENT" | "TOTALS" | "EVENT" | "STATUS"
 }
 
 fn parse_report(words: [Text], action: Action) -> Report {

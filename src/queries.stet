@@ -15,7 +15,12 @@ pub fn run(state: State, query: Query, now: Second) -> Text {
     :event(customer, id) => {
       arrival = state.arrival(customer, id) else fail Rejection.missing
       report = Report { customer, id, event: arrival.event }
-      "OK {arrival.open_month} {report.line()}\n"
+      withdrawn = match state.withdrawal(customer, id) {
+        some(withdrawal) => " withdrawn={withdrawal.open_month} {withdrawal.who_and_why()}"
+        none => ""
+      }
+
+      "OK {arrival.open_month} {report.line()}{withdrawn}\n"
     }
     :status => {
       books = state.books()

@@ -139,3 +139,34 @@ test "a close that's resumed partway counts just the events from before it began
 
   expect send(edit state, "TOTALS 2026-11").count("adjustment") == 2
 }
+
+test "seats under the wrong customer are withdrawn, and reported under the right one" {
+  var state = state_after([
+    "START acme s1 seats a 2026-10-05T09:00:00Z 3",
+    "START acme s2 seats b 2026-10-06T09:00:00Z 5",
+    "CLOSE 2026-10",
+    "WITHDRAW acme s2 case-19",
+    "START bolt s2 seats b 2026-10-06T09:00:00Z 5",
+  ])
+  expect charges(edit state, "TOTALS 2026-10")[1..] == ["usage acme 2026-10 seats peak=8"]
+  expect charges(edit state, "TOTALS 2026-11").filter(line => line.contains(" seats ")) == [
+    "adjustment acme 2026-10 seats peak=-5 was=8 now=3",
+    "usage acme 2026-11 seats peak=3",
+    "adjustment bolt 2026-10 seats peak=5 was=0 now=5",
+    "usage bolt 2026-11 seats peak=5",
+  ]
+}
+
+test "an event that's withdrawn in the month that it came in appears in no statement" {
+  var state = state_after([
+    "CLOSE 2026-10",
+    "START acme e1 workers web 2016-10-31T20:00:00Z 2",
+    "WITHDRAW acme e1 wrong-year",
+  ])
+  month = each("2026-11", "2026-12")
+  expect send(edit state, "STATEMENT acme {month}").lines() == [
+    "OK 2 draft",
+    "usage acme {month} workers hours=0.0000 seconds=0",
+    "usage acme {month} seats peak=0",
+  ]
+}

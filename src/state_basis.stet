@@ -73,13 +73,13 @@ proof fn same_events(
 }
 
 // Gathers what a statement is drawn up from. Once the month has begun to close this no longer
-// changes, since new events count from the next month.
+// changes, since new events and withdrawals count from the next month.
 fn State.basis(self, customer: Name, month: YearMonth, horizon: Second) -> Basis {
   claim result.customer == customer and result.month == month and result.horizon == horizon
   claim @saved_books is some(books)
     and result.since == if month == books.unclosed { books.first } else { month }
 
-  // It has all of the customer's events up to the close, once each, and no others.
+  // It has all of the customer's events that stood at the close, once each, and no others.
   claim @are_events_of(customer, month, result.reports)
 
   // Those that came before the previous close are first.
@@ -117,6 +117,10 @@ fn State.basis(self, customer: Name, month: YearMonth, horizon: Second) -> Basis
 
     Arrival { event, open_month } = row.value()
     report = Report { customer, id: row.key().1, event }
+    if @withdrawal(customer, report.id) is some(withdrawal) and withdrawal.open_month <= month {
+      continue
+    }
+
     if open_month < month {
       reports.push(report)
     } else if open_month == month {
@@ -163,6 +167,13 @@ spec fn State.counts_in(self, report: Report, month: YearMonth) -> Bool {
   @events.row((report.customer, report.id)) is some(arrival)
     and arrival.event == report.event
     and arrival.open_month <= month
+    and @withdrawal_by((report.customer, report.id), month) is none
+}
+
+// An event's withdrawal, if that came before the month began to close.
+spec fn State.withdrawal_by(self, key: (Name, Name), month: YearMonth) -> Withdrawal? {
+  withdrawal = try @withdrawals.row(key)
+  if withdrawal.open_month <= month { withdrawal } else { none }
 }
 
 spec fn State.charges_before(self, customer: Name, month: YearMonth) -> [Charge] {

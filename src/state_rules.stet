@@ -103,7 +103,7 @@ pub State is saved_state.Stored {
   }
 }
 
-// Once a month has begun to close, it has the same customers and the same events for good.
+// Once a month has begun to close, it has the same customers, events and withdrawals for good.
 spec fn keeps_the_past(before: State, after: State) -> Bool {
   books = before.saved_books else return true
   every month: YearMonth {
@@ -113,6 +113,9 @@ spec fn keeps_the_past(before: State, after: State) -> Bool {
       })
         and (every report: Report {
           after.counts_in(report, month) == before.counts_in(report, month)
+        })
+        and (every key: (Name, Name) {
+          after.withdrawal_by(key, month) == before.withdrawal_by(key, month)
         })
     }
   }

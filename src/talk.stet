@@ -7,7 +7,7 @@ import server/saved_state
 import server/store
 import ./access { Caller, Tokens }
 import ./closing
-import ./events { Report }
+import ./events { Name, Report }
 import ./protocol
 import ./queries
 import ./rejection { Rejection }
@@ -69,15 +69,22 @@ fn send(edit connection: listener.Connection, reply: Str) {
 }
 
 fn respond(edit connection: listener.Connection, caller: Caller, line: [u8]) -> Text {
-  claim if caller.role is not :staff { closing.close never called and queries.run never called }
+  claim if caller.role is not :staff {
+    withdraw never called and closing.close never called and queries.run never called
+  }
+
   claim if caller.role is not :reporter { record never called }
-  claim never uses saved_state.Database.change except [record, closing.close]
+  claim never uses saved_state.Database.change except [record, withdraw, closing.close]
+
+  // A withdrawal is made in the caller's own name.
+  claim before withdraw(_, _, staff, _) { staff == caller.name }
 
   request = protocol.parse(line)
   if not access.may(caller.role, request) { fail Rejection.denied }
 
   match request {
     :report(report) => record([report] + take_waiting_reports(edit connection))
+    :withdraw(customer, id, reason) => withdraw(customer, id, caller.name, reason)
     :close(month) => {
       closing.close(month)
       "OK closed\n"
@@ -117,6 +124,12 @@ fn record(reports: [Report]) -> Text {
   }
 
   replies
+}
+
+fn withdraw(customer: Name, id: Name, staff: Str, reason: Name) -> Text {
+  receipt =
+    database.change(rules.no_caller(), (state, _) => state.withdraw(customer, id, staff, reason))
+  "OK {receipt.name}\n"
 }
 
 pub fn send_goodbye(socket: net.Conn, reason: listener.EndReason) {
