@@ -49,10 +49,20 @@ pub fn parts_to_save(state: State, customer: Name, month: YearMonth) -> List<Par
 
   statement = state.draw_up(customer, month, calendar.period_of(month).until)
   var parts = List<Part>()
-  for page in statement.text.bytes.chunks(page_size) {
-    parts.push(:page(parts.size, page.utf8() else panic("a statement is all ASCII")))
-  }
+  for page in pages_of(statement.text) { parts.push(:page(parts.size, page)) }
 
   parts.push(:summary(Summary { charges: statement.charges, page_count: parts.size }))
   parts
+}
+
+// Cuts only between characters, since the name of a member of staff needn't be ASCII.
+fn pages_of(text: Str) -> List<Str> {
+  var pages = List<Str>(), rest: Str = text
+  while not rest.is_empty() {
+    page = rest.first_bytes(page_size)
+    pages.push(page)
+    rest = rest[page.size..]
+  }
+
+  pages
 }
