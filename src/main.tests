@@ -7,6 +7,8 @@ import server/scenarios {
 
 with scenarios
 
+const kanji_name = "𠮷".repeat(60) + " 花子"
+
 // Runs a scenario against a server that bills from October 2026, on the sixth of January 2027.
 fn with_server(scenario: fn()) {
   settings = [
@@ -15,7 +17,7 @@ fn with_server(scenario: fn()) {
     "--first-month",
     "2026-10",
     "REPORTER_TOKENS=fleet:reporter-0123456789abcdef",
-    "STAFF_TOKENS=ann:staff-0123456789abcdef,bob:bob-0123456789abcdef",
+    "STAFF_TOKENS=ann:staff-0123456789abcdef,bob:bob-0123456789abcdef,{kanji_name}:kanji-0123456789abcdef",
   ]
 
   scenarios.run(main, settings: settings, () => {
@@ -327,6 +329,94 @@ const correction =
 fn report_wrong_size() {
   lines = "START acme e1 workers web 2026-10-31T20:00:00Z 2\n{stop_web}\n{wrong_resize}"
   expect send("reporter", lines) == "OK recorded\nOK recorded\nOK recorded"
+}
+
+const corrected_november = """
+  OK 7 draft
+  {correction}
+    withdrawn {wrong_resize} by=ann reason=case-17
+    removed web size=2 from=2026-10-31T20:00:00Z until=2026-10-31T21:00:00Z seconds=7200 began=e1 ended=e3
+    removed web size=200 from=2026-10-31T21:00:00Z until=2026-10-31T23:00:00Z seconds=1440000 began=e3 ended=e2
+    added web size=2 from=2026-10-31T20:00:00Z until=2026-10-31T23:00:00Z seconds=21600 began=e1 ended=e2
+  usage acme 2026-11 workers hours=0.0000 seconds=0
+  usage acme 2026-11 seats peak=0
+  """
+
+fn withdraw_after_october() {
+  report_wrong_size()
+  expect send("staff", "CLOSE 2026-10") == "OK closed"
+  october = send("staff", "STATEMENT acme 2026-10\nTOTALS 2026-10")
+  expect october.count(wrong_usage) == 2
+
+  expect send("staff", withdraw_resize) == "OK withdrawn"
+  expect send("staff", "STATEMENT acme 2026-10\nTOTALS 2026-10") == october
+  expect send("staff", "STATEMENT acme 2026-11") == corrected_november
+}
+
+test "a wrong size is credited, and stays withdrawn through a crash, repeats and refusals" {
+  with_server(() => {
+    withdraw_after_october()
+    scenarios.kill()
+    start([])
+    for (who, line, reply) in [
+      ("reporter", wrong_resize, "OK duplicate"),
+      ("reporter", "RESIZE acme e3 workers web 2026-10-31T21:00:00Z 20", "ERR conflict"),
+      ("bob", "WITHDRAW acme e3 other", "OK duplicate"),
+      ("staff", "WITHDRAW acme e9 x", "ERR missing"),
+      ("staff", "WITHDRAW bolt e1 x", "ERR missing"),
+      ("staff", "WITHDRAW acme e1", "ERR args"),
+      ("staff", "WITHDRAW acme e1 a=b", "ERR bad"),
+      ("reporter", "WITHDRAW acme e1 x", "ERR denied"),
+    ] {
+      expect send(who, line) == reply
+    }
+
+    expect send("staff", "STATEMENT acme 2026-11") == corrected_november
+    expect send("staff", "EVENT acme e3")
+      == "OK 2026-10 {wrong_resize} withdrawn=2026-11 by=ann reason=case-17"
+  })
+}
+
+test "a withdrawn stop raises the bill, and is listed under each month that it adjusts" {
+  with_server(() => {
+    withdraw_after_october()
+    expect send("staff", "CLOSE 2026-11") == "OK closed"
+    expect send("bob", "WITHDRAW acme e2 case-18") == "OK withdrawn"
+    expect send("staff", "TOTALS 2026-12").lines() == [
+      "OK 4 draft",
+      "adjustment acme 2026-10 workers hours=2.0000 seconds=7200 was=21600 now=28800",
+      "adjustment acme 2026-11 workers hours=1440.0000 seconds=5184000 was=0 now=5184000",
+      "usage acme 2026-12 workers hours=1488.0000 seconds=5356800",
+      "usage acme 2026-12 seats peak=0",
+    ]
+
+    december = send("staff", "STATEMENT acme 2026-12")
+    traces = december.split_text("\nadjustment ").list()[1..]
+    expect traces.size == 2
+    for lines in traces {
+      expect lines.lines().filter(line => line.starts_with("  withdrawn "))
+        == ["  withdrawn {stop_web} by=bob reason=case-18"]
+    }
+
+    expect send("staff", "STATEMENT acme 2026-11") == corrected_november.replace("draft", "closed")
+  })
+}
+
+test "a statement of several pages closes with a name in it that isn't ASCII" {
+  with_server(() => {
+    starts = List.filled_by(300, i => "START acme {i} seats {i} 2026-10-15T00:00:00Z 1")
+    expect send("reporter", starts.join("\n")).count("OK recorded") == starts.size
+    expect send("staff", "CLOSE 2026-10") == "OK closed"
+    withdrawals = List.filled_by(starts.size, i => "WITHDRAW acme {i} x")
+    expect send("kanji", withdrawals.join("\n")).count("OK withdrawn") == starts.size
+
+    draft = send("staff", "STATEMENT acme 2026-11")
+    expect draft.count(" by={kanji_name} reason=x\n") == starts.size
+    expect (draft.cut('\n').1 else "").bytes.chunks(32 << 10).any(page => page.utf8() is none)
+
+    expect send("staff", "CLOSE 2026-11") == "OK closed"
+    expect send("staff", "STATEMENT acme 2026-11") == draft.replace("draft", "closed")
+  })
 }
 
 test "whatever fails, an acknowledged withdrawal is kept" {

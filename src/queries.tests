@@ -170,3 +170,29 @@ test "an event that's withdrawn in the month that it came in appears in no state
     "usage acme {month} seats peak=0",
   ]
 }
+
+test "withdrawn lines follow the late ones, in the order that their events arrived" {
+  var state = state_after([
+    "RESIZE acme m workers web 2026-10-04T00:00:00Z 4",
+    "RESIZE acme z workers web 2026-10-02T00:00:00Z 2",
+    "RESIZE acme a workers web 2026-10-03T00:00:00Z 3",
+    "START acme s workers web 2026-10-01T00:00:00Z 1",
+    "STOP acme too-late workers web 2026-11-01T00:00:00Z",
+    "STOP acme other-meter seats web 2026-10-05T00:00:00Z",
+    "STOP acme other-resource workers db 2026-10-05T00:00:00Z",
+    "CLOSE 2026-10",
+    "RESIZE acme never-counted workers web 2026-10-05T00:00:00Z 5",
+  ])
+  for id in ["a", "m", "z", "too-late", "other-meter", "other-resource", "never-counted"] {
+    expect send(edit state, "WITHDRAW acme {id} x") == "OK withdrawn"
+  }
+
+  expect send(edit state, "STOP acme zz workers web 2026-10-09T00:00:00Z") == "OK recorded"
+  statement = send(edit state, "STATEMENT acme 2026-11")
+  expect statement.lines().filter(line => line.starts_with("  ") and line.contains(" acme ")) == [
+    "  late STOP acme zz workers web 2026-10-09T00:00:00Z",
+    "  withdrawn RESIZE acme m workers web 2026-10-04T00:00:00Z 4 by=ann reason=x",
+    "  withdrawn RESIZE acme z workers web 2026-10-02T00:00:00Z 2 by=ann reason=x",
+    "  withdrawn RESIZE acme a workers web 2026-10-03T00:00:00Z 3 by=ann reason=x",
+  ]
+}

@@ -10,10 +10,13 @@ import ./calendar { Second }
 import ./events { Event, Meter, Name, Report, Withdrawal }
 import ./lifetimes
 import ./rejection { Rejection }
-import ./statements { Basis, Statement }
+import ./statements { Basis, Statement, Withdrawn }
 
-// An event, and the month that was open when it arrived.
-pub data Arrival { event: Event, open_month: YearMonth }
+pub data Arrival {
+  event: Event,
+  open_month: YearMonth,  // The month that was open when it arrived.
+  position: Size = 0,     // How many events came before it. The first releases didn't save this.
+}
 
 // A customer has a statement for each month from the one that was open at their first event.
 data Customer { since: YearMonth }
@@ -92,7 +95,7 @@ pub fn State.record(edit self, report: Report) -> Receipt {
   }
 
   open_month = @books().open
-  @events.insert(key, Arrival { event: report.event, open_month })
+  @events.insert(key, Arrival { event: report.event, open_month, position: @events.size() })
   if not @customers.has(report.customer) {
     @customers.insert(report.customer, Customer { since: open_month })
   }

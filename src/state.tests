@@ -161,3 +161,16 @@ test "a month can't be reopened" {
   expect not is_allowed(state => { state.saved_books = Books(november) })
   expect not is_allowed(state => { state.saved_books = none })
 }
+
+test "events that were saved without a position come first, by month and then by id" {
+  var state = in_november()
+  for (id, open_month) in [("z", october), ("c", november), ("b", november)] {
+    state.events.insert(("acme", id), Arrival { event: stop, open_month })
+  }
+
+  _ = state.record(Report { customer: "acme", id: "a", event: stop })
+  state.begin_closing(november, calendar.period_of(november).until)
+  for id in ["a", "b", "c", "z"] { _ = state.withdraw("acme", id, "ann", "typo") }
+
+  expect state.newly_withdrawn("acme", december).map(each => each.report.id) == ["z", "b", "c", "a"]
+}

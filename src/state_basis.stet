@@ -115,7 +115,7 @@ fn State.basis(self, customer: Name, month: YearMonth, horizon: Second) -> Basis
       }
     }
 
-    Arrival { event, open_month } = row.value()
+    Arrival { event, open_month, .. } = row.value()
     report = Report { customer, id: row.key().1, event }
     if @withdrawal(customer, report.id) is some(withdrawal) and withdrawal.open_month <= month {
       continue
@@ -130,11 +130,32 @@ fn State.basis(self, customer: Name, month: YearMonth, horizon: Second) -> Basis
 
   settled_count = reports.size
   reports.append(recent)
+  withdrawn = @newly_withdrawn(customer, month)
   earlier = @earlier_charges(customer, month)
 
   // Adjustments go on the very next statement, so the drafts for later months have none.
   since = if month == @books().unclosed { @books().first } else { month }
-  Basis { customer, month, since, horizon, reports, settled_count, earlier }
+  Basis { customer, month, since, horizon, reports, settled_count, withdrawn, earlier }
+}
+
+// Returns the events that counted at the previous close and no longer do, in order of arrival.
+fn State.newly_withdrawn(self, customer: Name, month: YearMonth) -> List<Withdrawn> {
+  var found = List<((YearMonth, Size), Withdrawn)>()
+  for row in @withdrawals.all().under(customer) {
+    (id, withdrawal) = (row.key().1, row.value())
+    if withdrawal.open_month != month { continue }
+
+    Arrival { event, open_month, position } =
+      @arrival(customer, id) else panic("only a saved event is withdrawn")
+    if open_month < month {
+      report = Report { customer, id, event }
+      found.push(((open_month, position), Withdrawn { report, withdrawal }))
+    }
+  }
+
+  // Events that were saved without a position go by their month, and stay in order of id within it.
+  found.sort_by(((arrived, _)) => arrived)
+  found.map(((_, withdrawn)) => withdrawn)
 }
 
 fn State.earlier_charges(self, customer: Name, month: YearMonth) -> List<Charge> {

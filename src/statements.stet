@@ -2,7 +2,7 @@
 import time { YearMonth }
 import ./billing { Charge }
 import ./calendar { Second }
-import ./events { Meter, Name, Report }
+import ./events { Event, Meter, Name, Report, Withdrawal }
 import ./lifetimes { Span }
 import ./usage
 
@@ -13,9 +13,12 @@ pub data Basis {
   since: YearMonth,  // The first month that it may adjust.
   horizon: Second,   // The end of the month, or the present if that's sooner.
   reports: List<Report>,
-  settled_count: Size,    // The first this many reports were known at the previous close.
-  earlier: List<Charge>,  // What the earlier statements charged.
+  settled_count: Size,         // The first this many reports were known at the previous close.
+  withdrawn: List<Withdrawn>,  // What else counted at that close, in the order that it arrived.
+  earlier: List<Charge>,       // What the earlier statements charged.
 } where settled_count <= reports.size
+
+pub data Withdrawn { report: Report, withdrawal: Withdrawal }
 
 pub data Statement { charges: List<Charge>, text: Text }
 
@@ -33,7 +36,6 @@ pub fn draw_up(basis: Basis) -> Statement {
   claim every charge in result.charges { basis.since <= charge.month <= basis.month }
 
   var charges = List<Charge>(), text = ""
-  (settled, recent) = (basis.reports[..basis.settled_count], basis.reports[basis.settled_count..])
   for done, meter in Meter.all {
     invariant every charge in charges {
       Int(charge.meter) < done and basis.since <= charge.month <= basis.month
@@ -46,7 +48,7 @@ pub fn draw_up(basis: Basis) -> Statement {
     spans = lifetimes.spans(basis.reports, meter, basis.horizon)
     due = billing.charges(spans, meter, basis.earlier, basis.since, basis.month)
     has_adjustments = due.any(charge => charge.month != basis.month)
-    old_spans = lifetimes.spans(if has_adjustments { settled } else { [] }, meter, basis.horizon)
+    old_spans = if has_adjustments { spans_at_previous_close(basis, meter) } else { [] }
 
     for charge in due {
       text.add(charge_line(basis.customer, basis.month, charge))
@@ -55,7 +57,7 @@ pub fn draw_up(basis: Basis) -> Statement {
       if charge.month == basis.month {
         add_usage_trace(edit text, now, meter)
       } else {
-        add_adjustment_trace(edit text, usage.within(old_spans, period), now, recent, charge)
+        add_adjustment_trace(edit text, usage.within(old_spans, period), now, basis, charge)
       }
     }
 
@@ -74,6 +76,14 @@ pub fn draw_up(basis: Basis) -> Statement {
   }
 
   Statement { charges, text }
+}
+
+fn spans_at_previous_close(basis: Basis, meter: Meter) -> List<Span> {
+  settled = basis.reports[..basis.settled_count]
+
+  // Joining the two copies the customer's history, which most statements can do without.
+  if basis.withdrawn.is_empty() { return lifetimes.spans(settled, meter, basis.horizon) }
+  lifetimes.spans(settled + basis.withdrawn.map(each => each.report), meter, basis.horizon)
 }
 
 // Whether `charges` bring a meter's seconds or seats, and its hours, to what the events measure.
@@ -136,25 +146,24 @@ fn add_usage_trace(edit text: Text, spans: [Span], meter: Meter) {
   }
 }
 
-// Lists the late events that bear on a closed month, and what they changed. For workers that's the
-// spans whose difference is the adjustment, and for seats it's the new peak.
-fn add_adjustment_trace(
-  edit text: Text,
-  was: [Span],
-  now: [Span],
-  recent: [Report],
-  charge: Charge,
-) {
+// Lists the late and withdrawn events that bear on a closed month, and what they changed. For
+// workers that's the spans whose difference is the adjustment, and for seats it's the new peak.
+fn add_adjustment_trace(edit text: Text, was: [Span], now: [Span], basis: Basis, charge: Charge) {
   (removed, added) = (missing_from(now, was), missing_from(was, now))
   var changed = Set<Name>()
   for span in removed { changed.add(span.resource) }
   for span in added { changed.add(span.resource) }
 
   month_end = calendar.period_of(charge.month).until
-  for report in recent {
-    event = report.event
-    if event.meter == charge.meter and event.at < month_end and changed.has(event.resource) {
+  for report in basis.reports[basis.settled_count..] {
+    if bears_on(report.event, charge.meter, month_end, changed) {
       text.add("  late {report.line()}\n")
+    }
+  }
+
+  for Withdrawn { report, withdrawal } in basis.withdrawn {
+    if bears_on(report.event, charge.meter, month_end, changed) {
+      text.add("  withdrawn {report.line()} {withdrawal.who_and_why()}\n")
     }
   }
 
@@ -165,6 +174,10 @@ fn add_adjustment_trace(
     }
     :seats => add_usage_trace(edit text, now, :seats)
   }
+}
+
+fn bears_on(event: Event, meter: Meter, month_end: Second, changed: Set<Name>) -> Bool {
+  event.meter == meter and event.at < month_end and changed.has(event.resource)
 }
 
 fn missing_from(others: [Span], spans: [Span]) -> List<Span> {

@@ -18,6 +18,7 @@ fn october_basis(lines: [Str]) -> Basis {
     horizon: calendar.period_of(october).until,
     reports: parse_all(lines),
     settled_count: 0,
+    withdrawn: [],
     earlier: [],
   }
 }
