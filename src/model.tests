@@ -56,7 +56,8 @@ data Fact {
 // What the books are doing when an event is delivered.
 type Phase = open(Month) | closing(Month)
 
-data Delivery { fact: Fact, first: Phase, again: Phase? }
+// An event is sent once or twice, and staff may try twice to withdraw it.
+data Delivery { fact: Fact, first: Phase, again: Phase?, withdrawn: (Phase, Phase)? }
 
 fn request(id: Int, fact: Fact) -> Text {
   subject = "{fact.customer.name} e{id} {fact.kind.name} {fact.resource.name} {fact.at.text}"
@@ -106,21 +107,21 @@ fn field(line: Str, name: Str) -> Int {
 
 // Checks that each quantity is what the lines under it add up to.
 fn expect_traced(statement: Str) {
-  var traced = 0, late_count = 0
+  var traced = 0, cause_count = 0
   for _, line in reverse statement.lines()[1..] {
     match line.words().list() {
       ["span", ..] if not line.contains("seconds=") => traced += field(line, "size")
       ["span" | "added", ..] => traced += field(line, "seconds")
       ["removed", ..] => traced -= field(line, "seconds")
-      ["late", ..] => late_count += 1
+      ["late" | "withdrawn", ..] => cause_count += 1
       ["peak", ..] => {}
       [label, _, _, kind, ..] => {
         is_adjustment = label == "adjustment"
         name = if kind == "workers" { "seconds" } else if is_adjustment { "now" } else { "peak" }
         expect field(line, name) == traced
-        expect (late_count > 0) == is_adjustment
+        expect (cause_count > 0) == is_adjustment
         traced = 0
-        late_count = 0
+        cause_count = 0
       }
       else => panic("a statement has no such line")
     }
@@ -145,16 +146,57 @@ fn expect_billed(charges: [Str], kind: Kind, quantity: Int) {
   }
 }
 
-// Sends the events that are delivered in a phase. `delivered` has the positions of those sent so
-// far.
-fn deliver(edit state: State, deliveries: [Delivery], phase: Phase, edit delivered: Set<Int>) {
-  for position, delivery in deliveries {
-    id = deliveries[..position].count(other => other.fact.customer == delivery.fact.customer)
-    for when in [some(delivery.first), delivery.again] {
+// The positions of the deliveries that have arrived, in that order, and of those withdrawn.
+data History { arrived: Set<Int> = Set(), withdrawn: Set<Int> = Set() }
+
+fn History.standing(self) -> List<Int> {
+  @arrived.keys().filter(position => not @withdrawn.has(position))
+}
+
+fn id_at(deliveries: [Delivery], position: Int) -> Int {
+  deliveries[..position].count(other => other.fact.customer == deliveries[position].fact.customer)
+}
+
+// Sends a phase's reports and withdrawals. They go from last to first, so that they don't arrive in
+// order of id.
+fn deliver(edit state: State, deliveries: [Delivery], phase: Phase, edit history: History) {
+  for position, delivery in reverse deliveries {
+    id = id_at(deliveries, position)
+    if delivery.first == phase { report(edit state, deliveries, position, edit history) }
+    for when in [delivery.withdrawn?.0, delivery.withdrawn?.1] {
       if when != phase { continue }
-      expected = if delivered.add(position) { "OK recorded" } else { "OK duplicate" }
-      expect send(edit state, request(id, delivery.fact)) == expected
+      expected = if not history.arrived.has(position) {
+        "ERR missing"
+      } else if history.withdrawn.add(position) {
+        "OK withdrawn"
+      } else {
+        "OK duplicate"
+      }
+
+      expect send(edit state, "WITHDRAW {delivery.fact.customer.name} e{id} x") == expected
     }
+
+    if delivery.again == phase { report(edit state, deliveries, position, edit history) }
+  }
+}
+
+fn report(edit state: State, deliveries: [Delivery], position: Int, edit history: History) {
+  expected = if history.arrived.add(position) { "OK recorded" } else { "OK duplicate" }
+  expect send(edit state, request(id_at(deliveries, position), deliveries[position].fact))
+    == expected
+}
+
+// Checks that each adjustment lists only events in `gone`, and in that order. Those are the ones
+// that counted at the previous close and no longer do.
+fn expect_withdrawn_lines(statement: Str, deliveries: [Delivery], gone: [Int]) {
+  allowed = gone.map(position => {
+    "  withdrawn {request(id_at(deliveries, position), deliveries[position].fact)} by=ann reason=x"
+  })
+
+  for section in statement.split_text("\nadjustment ") {
+    listed =
+      section.lines().filter(line => line.starts_with("  withdrawn ")).map(line => Text(line))
+    expect listed == allowed.filter(line => listed.has(line))
   }
 }
 
@@ -167,17 +209,20 @@ fn read_month(edit state: State, month: Month) -> List<Text> {
 }
 
 fn expect_timely_billing(deliveries: [Delivery]) {
-  var state = state_after([]), delivered = Set<Int>()
+  var state = state_after([]), history = History {}, counted = List<Int>()
   var seen = List<List<Text>>(), billed = List<Text>()
   for month in Month.all {
-    deliver(edit state, deliveries, :open(month), edit delivered)
-    facts = delivered.map(position => deliveries[position].fact)
+    deliver(edit state, deliveries, :open(month), edit history)
+    gone = counted.filter(position => history.withdrawn.has(position))
+    counted = history.standing()
+    customers = history.arrived.map(position => deliveries[position].fact.customer)
+    facts = counted.map(position => deliveries[position].fact)
     drafts = read_month(edit state, month)
 
     // What arrives once the close has begun is left for the next month.
     closing = YearMonth.parse(month.text) else panic("that's a month")
     state.begin_closing(closing, helpers.now)
-    deliver(edit state, deliveries, :closing(month), edit delivered)
+    deliver(edit state, deliveries, :closing(month), edit history)
     expect send(edit state, "CLOSE {month.text}") == "OK closed"
 
     seen.push(drafts.map(draft => draft.replace(" draft", " closed")))
@@ -186,8 +231,9 @@ fn expect_timely_billing(deliveries: [Delivery]) {
     var charges = List<Text>()
     for customer in Customer.all {
       statement = drafts[Int(customer)]
-      expect (statement == "ERR missing") == not facts.any(fact => fact.customer == customer)
+      expect (statement == "ERR missing") == not customers.has(customer)
       expect_traced(statement)
+      expect_withdrawn_lines(statement, deliveries, gone)
       for line in statement.lines()[1..] {
         if not line.starts_with(" ") { charges.push(line) }
       }
@@ -216,7 +262,7 @@ test "statements and adjustments add up to what timely delivery would have produ
 }
 
 fn delivered_in(month: Month, fact: Fact) -> Delivery {
-  Delivery { fact, first: :open(month), again: none }
+  Delivery { fact, first: :open(month), again: none, withdrawn: none }
 }
 
 // Generated events seldom meet, so this tries every pair of instants. The stop comes late.
@@ -237,4 +283,29 @@ test "so they do when one resource is released, and another taken, at any two in
     delivered_in(:december, Fact { ..first, at: each(Instant.all), verb: :stop }),
     delivered_in(:november, Fact { ..first, customer: :acme2, at: :past_the_hour }),
   ])
+}
+
+const phases: List<Phase> = Month.all.flat_map(month => [Phase.open(month), Phase.closing(month)])
+
+test "so they do when any event of a life arrives, and is withdrawn, in any two phases" {
+  start = Fact {
+    customer: :acme,
+    kind: each(Kind.all),
+    resource: :red,
+    at: :just_october,
+    verb: :start,
+    units: 1,
+  }
+
+  var deliveries = [
+    start,
+    Fact { ..start, at: :mid_october, verb: :resize, units: 3 },
+    Fact { ..start, at: :november_second, verb: :stop },
+  ].map(fact => delivered_in(:october, fact))
+
+  edit wrong = deliveries[each(0..3)]
+  wrong.first = each(phases)
+  wrong.withdrawn = (each(phases), :closing(:december))
+  wrong.again = :open(:december)
+  expect_timely_billing(deliveries)
 }
