@@ -82,7 +82,7 @@ fn lifetime(reports: [Report], horizon: Second) -> List<Span> {
 // Nothing says in what order those actions came, so starts and stops are paired off. That reads a
 // pair as a restart if the resource was running, and as a life too short to measure if it wasn't.
 // Between two sizes, the customer gets the smaller.
-fn size_after(size: Units?, actions: [Action]) -> Units? {
+pub fn size_after(size: Units?, actions: [Action]) -> Units? {
   // Only a start makes a resource run, only a stop ends it, and a stop by itself always does.
   spec has_start = actions.any(action => action is :start(_))
   spec has_stop = actions.any(action => action is :stop)

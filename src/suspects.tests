@@ -1,0 +1,82 @@
+import ./events { Event, Meter }
+
+type Resource = web | mail
+type EarlySecond = Int where 0 <= it <= 3
+data Fact { meter: Meter, resource: Resource, at: EarlySecond, action: Action }
+
+// Events are numbered by position.
+fn reports_of(facts: [Fact]) -> List<Report> {
+  List.filled_by(facts.size, number => {
+    Fact { meter, resource, at, action } = facts[number]
+    Report {
+      customer: "acme",
+      id: "e{number}",
+      event: Event { meter, resource: resource.name, at, action },
+    }
+  })
+}
+
+// Whether a resource runs just before a second. `own` are all about it.
+fn runs_before(own: [Fact], second: Int) -> Bool {
+  for at in reverse 0..second {
+    starts = own.count(fact => fact.at == at and fact.action is :start(_))
+    stops = own.count(fact => fact.at == at and fact.action is :stop)
+    if starts != stops { return starts > stops }
+  }
+
+  false
+}
+
+// A slow model, which judges each event by itself and shares no code with `find`.
+fn model_kind(facts: [Fact], fact: Fact) -> Kind? {
+  own = facts.filter(other => other.meter == fact.meter and other.resource == fact.resource)
+  now = own.filter(other => other.at == fact.at).map(other => other.action)
+  was_running = runs_before(own, fact.at)
+  is_last = own.all(other => other.at <= fact.at)
+  if fact.action is not :stop and is_last and runs_before(own, fact.at + 1) { return :unstopped }
+  if fact.action is :start(_) and was_running and not now.has(:stop) { return :restarted }
+  if not was_running and now.all(action => action is not :start(_)) { :stray } else { none }
+}
+
+fn expect_like_model(facts: [Fact], cutoff: Second) {
+  var expected = List<Suspect>()
+  for number, report in reports_of(facts) {
+    kind = model_kind(facts, facts[number]) else continue
+    if report.event.at < cutoff { expected.push(Suspect { kind, report }) }
+  }
+
+  expected.sort_by(suspect => suspect.report.id[..])
+  expected.sort_by(suspect => suspect.report.event.at)
+  expect find(reports_of(facts), cutoff) == expected
+}
+
+test "the suspects are those of a slow model" (facts: List<Fact>, cutoff: EarlySecond) {
+  expect_like_model(facts, cutoff)
+  expect_like_model(facts, 100)
+}
+
+test "so they are for any four events of one resource in three seconds" {
+  choices = [Action.start(0), :resize(1), :stop].flat_map(action => {
+    List.filled_by(3, at => Fact { meter: :seats, resource: :web, at, action })
+  })
+
+  (first, second) = (each(choices), each(choices))
+  for third in choices {
+    for fourth in choices {
+      for cutoff in 1..=3 { expect_like_model([first, second, third, fourth], cutoff) }
+    }
+  }
+}
+
+// A lost stop costs the most, so it must never go unnoticed.
+test "a resource is unstopped just if it would be billed forever" (
+  facts: List<Fact>,
+  meter: Meter,
+) {
+  reports = reports_of(facts)
+  endless = lifetimes.spans(reports, meter, 100).filter(span => span.until == 100)
+  unstopped = find(reports, 100)
+    .filter(suspect => suspect.kind is :unstopped and suspect.report.event.meter == meter)
+  expect Set.of(unstopped.map(suspect => suspect.report.event.resource))
+    == Set.of(endless.map(span => span.resource))
+}
