@@ -4,6 +4,7 @@ import ./closing
 import ./protocol
 import ./queries
 import ./state { State }
+import ./suspect_list
 
 pub const now = calendar.parse_second("2027-01-06T00:00:00Z") else panic("that's a time")
 
@@ -21,6 +22,14 @@ pub fn send(edit state: State, line: Str) -> Text {
 
       state.finish_closing(month)
       "OK closed"
+    }
+    :suspects(cutoff) => {
+      var sent = ""
+      rest = suspect_list.write(Frozen.of(copy state), cutoff, piece => sent.add(piece)) catch _ {
+        panic("there's no disk to fail")
+      }
+
+      sent + rest
     }
     :query(query) => queries.run(state, query, now)
   } catch e {

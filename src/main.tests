@@ -256,6 +256,7 @@ test "a reporter can only report, and staff can't" {
       "STATEMENT acme 2026-10",
       "TOTALS 2026-10",
       "EVENT acme e1",
+      "SUSPECTS 2026-11-01T00:00:00Z",
       "STATUS",
     ] {
       expect send("reporter", line) == "ERR denied"
@@ -366,6 +367,7 @@ test "a wrong size is credited, and stays withdrawn through a crash, repeats and
       ("staff", "WITHDRAW bolt e1 x", "ERR missing"),
       ("staff", "WITHDRAW acme e1", "ERR args"),
       ("staff", "WITHDRAW acme e1 a=b", "ERR bad"),
+      ("staff", "SUSPECTS 2026-11", "ERR bad"),
       ("reporter", "WITHDRAW acme e1 x", "ERR denied"),
     ] {
       expect send(who, line) == reply
@@ -467,5 +469,94 @@ test "of two withdrawals that race a close, one counts: on the statement, or as 
     winner = if replies[0] == "OK withdrawn" { "ann reason=case-17" } else { "bob reason=other" }
     expect send("staff", "EVENT acme e3")
       == "OK 2026-10 {wrong_resize} withdrawn={month} by={winner}"
+  })
+}
+
+test "a withdrawal during an interrupted close is left for the next month" {
+  with_server(() => {
+    report_wrong_size()
+    set_disk_fault(:slow(1s))
+    _ = write_bytes("lost", "{sign_in("staff")}CLOSE 2026-10\n", 100ms)
+    _ = write_bytes("watch", sign_in("staff"), 100ms)
+    while not write_bytes("watch", "STATUS\n", 100ms).bytes().contains("closing") {
+      scenarios.wait(100ms)
+    }
+
+    power_loss()
+    set_disk_fault(:ok)
+    start([])
+    expect send("staff", "STATUS") == "OK first=2026-10 open=2026-11 closing=2026-10"
+
+    expect send("staff", withdraw_resize) == "OK withdrawn"
+    expect send("staff", "SUSPECTS 2026-11-01T00:00:00Z") == "OK 0 suspects"
+    expect send("staff", "CLOSE 2026-10") == "OK closed"
+    expect worker_charges("acme", "2026-10") == [wrong_usage]
+    expect send("staff", "STATEMENT acme 2026-11") == corrected_november
+  })
+}
+
+// ## Suspects
+
+const long_name = "x".repeat(128)
+
+// Returns the reports, which fill several pieces of a reply.
+fn report_stray_stops() -> List<Text> {
+  stops = List.filled_by(
+    1_000,
+    i => "STOP c{i / 100} {i.zero_pad(128)} seats {long_name} 2026-10-15T00:00:00Z",
+  )
+  expect send("reporter", stops.join("\n")).count("OK recorded") == stops.size
+  stops
+}
+
+test "a long list of suspects shows one moment, while others report and withdraw" {
+  with_server(() => {
+    stops = report_stray_stops()
+    newcomer = "STOP d e1 seats ann 2026-10-15T00:00:00Z"
+    _ = write_bytes("list", sign_in("staff"), 10s)
+    request = "SUSPECTS 2026-11-01T00:00:00Z\nSTATUS\n"
+    (list, withdrawn, recorded) = simulate(
+      only: [],
+      () => tasks.all(
+        () => scenarios
+          .write_bytes_until("list", request, 60s, reply => reply.bytes().contains("OK first="))
+          .bytes()
+          .utf8_lossy(),
+        () => send("bob", "WITHDRAW c9 {999.zero_pad(128)} x"),
+        () => send("reporter", newcomer),
+      ),
+    )
+    expect withdrawn == "OK withdrawn" and recorded == "OK recorded"
+
+    var listed = copy stops[..999]
+    for line in [stops[999][..], newcomer] {
+      if list.contains(line) { listed.push(line) }
+    }
+
+    lines = listed.map(line => "stray {line}\n").join("")
+    expect list == "OK {listed.size} suspects\n{lines}OK first=2026-10 open=2026-10\n"
+  })
+}
+
+test "a list of suspects that isn't being read holds nobody up, and stays as it was counted" {
+  with_server(() => {
+    stops = report_stray_stops()
+
+    // The slow disk holds the replies back until the client has stopped listening.
+    _ = write_bytes("list", sign_in("staff"), 10s)
+    set_disk_fault(:slow(1s))
+    _ = write_bytes(
+      "list",
+      "WITHDRAW c0 {0.zero_pad(128)} x\nSUSPECTS 2026-11-01T00:00:00Z\n",
+      100ms,
+    )
+    set_disk_fault(:ok)
+    scenarios.wait(10s)
+    expect send("bob", "WITHDRAW c9 {999.zero_pad(128)} x") == "OK withdrawn"
+    expect send("reporter", "START c8 e1 seats {long_name} 2026-10-01T00:00:00Z 1") == "OK recorded"
+
+    lines = stops[1..].map(line => "stray {line}\n").join("")
+    expect write_bytes("list", "", 10s).bytes().utf8_lossy()
+      == "OK withdrawn\nOK 999 suspects\n{lines}"
   })
 }

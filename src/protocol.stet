@@ -1,6 +1,6 @@
 // Parses a line into a request. README.md lists the commands.
 import time { YearMonth }
-import ./calendar
+import ./calendar { EventTime, Second }
 import ./events { Action, Event, Meter, Name, Report, Units }
 import ./rejection { Rejection }
 
@@ -8,6 +8,7 @@ pub type Request =
   | report(Report)
   | withdraw(customer: Name, id: Name, reason: Name)
   | close(YearMonth)
+  | suspects(cutoff: Second)
   | query(Query)
 
 pub type Query =
@@ -28,6 +29,7 @@ pub fn parse(line: [u8]) -> Request {
     ["STATEMENT", customer, month] => :query(:statement(parse_name(customer), parse_month(month)))
     ["TOTALS", month] => :query(:totals(parse_month(month)))
     ["EVENT", customer, id] => :query(:event(parse_name(customer), parse_name(id)))
+    ["SUSPECTS", cutoff] => :suspects(parse_time(cutoff))
     ["STATUS"] => :query(:status)
     [word, ..] if is_command(word) => fail Rejection.args
     else => fail Rejection.unknown
@@ -36,7 +38,7 @@ pub fn parse(line: [u8]) -> Request {
 
 fn is_command(word: Str) -> Bool {
   word is "START" | "RESIZE" | "STOP" | "WITHDRAW" | "CLOSE"
-    or word is "STATEMENT" | "TOTALS" | "EVENT" | "STATUS"
+    or word is "STATEMENT" | "TOTALS" | "EVENT" | "SUSPECTS" | "STATUS"
 }
 
 fn parse_report(words: [Text], action: Action) -> Report {
@@ -44,7 +46,7 @@ fn parse_report(words: [Text], action: Action) -> Report {
   event = Event {
     meter: Meter.from_name(meter) else fail Rejection.bad,
     resource: parse_name(resource),
-    at: calendar.parse_second(at) else fail Rejection.bad,
+    at: parse_time(at),
     action,
   }
 
@@ -52,6 +54,8 @@ fn parse_report(words: [Text], action: Action) -> Report {
 }
 
 fn parse_name(word: Str) -> Name { Name.of(word) else fail Rejection.bad }
+
+fn parse_time(word: Str) -> EventTime { calendar.parse_second(word) else fail Rejection.bad }
 
 fn parse_month(word: Str) -> YearMonth { YearMonth.parse(word) else fail Rejection.bad }
 

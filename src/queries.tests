@@ -196,3 +196,45 @@ test "withdrawn lines follow the late ones, in the order that their events arriv
     "  withdrawn RESIZE acme a workers web 2026-10-03T00:00:00Z 3 by=ann reason=x",
   ]
 }
+
+test "suspects are listed by customer, time and id, until reports and withdrawals clear them" {
+  var state = state_after([
+    "START bolt b1 workers job 2026-10-01T08:00:00Z 1",
+    "START bolt b2 workers job 2026-10-01T08:00:00Z 1",
+    "STOP bolt b3 workers job 2026-10-01T08:00:00Z",
+    "START acme a1 workers web 2026-10-02T08:00:00Z 2",
+    "START acme a2 workers web 2026-10-09T08:00:00Z 2",
+    "RESIZE acme a3 workers web 2026-10-10T08:00:00Z 4",
+    "STOP acme a4 seats web 2026-10-03T08:00:00Z",
+    "START acme a5 workers db 2026-10-04T08:00:00Z 1",
+    "STOP acme a6 workers db 2026-12-04T08:00:00Z",
+    "START acme a7 workers new 2026-11-01T00:00:00Z 1",
+  ])
+  expect send(edit state, "SUSPECTS 2026-11-01T00:00:00Z").lines() == [
+    "OK 5 suspects",
+    "stray STOP acme a4 seats web 2026-10-03T08:00:00Z",
+    "restarted START acme a2 workers web 2026-10-09T08:00:00Z 2",
+    "unstopped RESIZE acme a3 workers web 2026-10-10T08:00:00Z 4",
+    "unstopped START bolt b1 workers job 2026-10-01T08:00:00Z 1",
+    "unstopped START bolt b2 workers job 2026-10-01T08:00:00Z 1",
+  ]
+
+  expect send(edit state, "WITHDRAW bolt b2 x") == "OK withdrawn"
+  expect send(edit state, "WITHDRAW acme a3 x") == "OK withdrawn"
+  expect send(edit state, "START acme a8 seats web 2026-10-02T08:00:00Z 1") == "OK recorded"
+  expect send(edit state, "SUSPECTS 2026-11-01T00:00:00Z")
+    == "OK 1 suspects\nunstopped START acme a2 workers web 2026-10-09T08:00:00Z 2"
+}
+
+test "suspects that came during an unfinished close are listed, with their names in byte order" {
+  var state = state_after([])
+  state.begin_closing(october, helpers.now)
+  names = ["10", "9", "Z", "_", "a", "a-", "a/", "aa"]
+  stops =
+    names.flat_map(customer => names.map(id => "STOP {customer} {id} seats r 2030-01-01T00:00:00Z"))
+  for line in stops.reversed() { expect send(edit state, line) == "OK recorded" }
+
+  expect send(edit state, "SUSPECTS 2030-01-01T00:00:00Z") == "OK 0 suspects"
+  expect send(edit state, "SUSPECTS 2030-01-01T00:00:01Z")
+    == "OK 64 suspects\nstray {stops.join("\nstray ")}"
+}

@@ -138,6 +138,16 @@ fn State.basis(self, customer: Name, month: YearMonth, horizon: Second) -> Basis
   Basis { customer, month, since, horizon, reports, settled_count, withdrawn, earlier }
 }
 
+// Returns all of a customer's events that aren't withdrawn, which are those of the open month's
+// statement.
+pub fn State.standing_reports(self, customer: Name) -> List<Report> {
+  claim @saved_books is some(books) and @are_events_of(customer, books.open, result)
+
+  open = @books().open
+  basis = @basis(customer, open, calendar.period_of(open).until)
+  take basis.reports
+}
+
 // Returns the events that counted at the previous close and no longer do, in order of arrival.
 fn State.newly_withdrawn(self, customer: Name, month: YearMonth) -> List<Withdrawn> {
   var found = List<((YearMonth, Size), Withdrawn)>()

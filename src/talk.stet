@@ -12,6 +12,7 @@ import ./protocol
 import ./queries
 import ./rejection { Rejection }
 import ./state { database }
+import ./suspect_list
 
 const max_line_size = 1_024
 const max_reports_per_change = 1_000
@@ -52,6 +53,7 @@ pub fn handle_connection(edit connection: listener.Connection, tokens: Tokens) {
         // The client may be speaking another protocol, so its later lines mustn't run as commands.
         Rejection(:unknown) => return send(edit connection, "ERR unknown\n")
         Rejection(reason) => "ERR {reason.name}\n"
+        listener.EndReason(reason) => fail reason
         error.Error(failure) => {
           Log.line("the store failed: {failure}")
           return send(edit connection, "ERR down\n")
@@ -68,9 +70,13 @@ fn send(edit connection: listener.Connection, reply: Str) {
   connection.send_while_reading(reply, max_backlog_size)
 }
 
+// Returns the reply, or the rest of one whose beginning has been sent already.
 fn respond(edit connection: listener.Connection, caller: Caller, line: [u8]) -> Text {
   claim if caller.role is not :staff {
-    withdraw never called and closing.close never called and queries.run never called
+    withdraw never called
+      and closing.close never called
+      and queries.run never called
+      and suspect_list.write never called
   }
 
   claim if caller.role is not :reporter { record never called }
@@ -89,6 +95,8 @@ fn respond(edit connection: listener.Connection, caller: Caller, line: [u8]) -> 
       closing.close(month)
       "OK closed\n"
     }
+    :suspects(cutoff) =>
+      suspect_list.write(database.state(), cutoff, piece => send(edit connection, piece))
     :query(query) => {
       now = Clock.now().seconds()
       store.read_state(database.state(), state => queries.run(state, query, now))
