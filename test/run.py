@@ -2,7 +2,8 @@
 """Runs the built server at size, over real sockets. EVENTS sets how many events it's sent.
 
 Half of the events belong to one customer, and the rest are spread over many. Four systems stream
-them in a random order, and a tenth of them only arrive after January has been closed.
+them in a random order, and a tenth of them only arrive after January has been closed. Then
+staff withdraw some starts, and find their stops among the suspects.
 """
 import collections
 import os
@@ -18,6 +19,7 @@ EVENTS = int(os.environ.get("EVENTS", 100_000))
 CROWD = 16 if EVENTS <= 100_000 else 2  # Each of them has the big customer in memory.
 JANUARY, FEBRUARY, MARCH = 1735689600, 1738368000, 1740787200  # of 2025
 MONTHS = {"2025-01": (JANUARY, FEBRUARY), "2025-02": (FEBRUARY, MARCH)}
+SUSPECTS = "SUSPECTS 2026-01-01T00:00:00Z"
 
 
 def token(role):
@@ -40,8 +42,8 @@ def connect(role):
     return connection, replies
 
 
-def stream(lines):
-    connection, replies = connect("reporter")
+def stream(lines, role="reporter"):
+    connection, replies = connect(role)
     with ThreadPoolExecutor(1) as sender:
         sender.submit(connection.sendall, "".join(lines).encode())
         return collections.Counter(replies.readline() for _ in lines)
@@ -128,6 +130,21 @@ def close_while_reporting(month, line):
     print(f"meanwhile a report waited {longest:.2f} s at most")
 
 
+def withdraw_starts(lives):
+    """Withdraws the starts of some lives, and returns the other lives."""
+    assert ask(SUSPECTS) == []
+    wrong = range(0, len(lives), 101)
+    began = time.time()
+    replies = stream([f"WITHDRAW {lives[n][0]} a{n} wrong\n" for n in wrong], "staff")
+    assert replies == {"OK withdrawn\n": len(wrong)}, replies
+    print(f"{len(wrong)} withdrawals in {time.time() - began:.1f} s")
+
+    stops = list(make_lines(lives))[1::2]
+    in_order = sorted(wrong, key=lambda n: (lives[n][0], lives[n][3], f"z{n}"))
+    assert ask(SUSPECTS) == [f"stray {stops[n]}" for n in in_order]
+    return [life for n, life in enumerate(lives) if n not in wrong]
+
+
 def expect_reports_during(request, line):
     """Several staff make a long request at once. A system that connects mustn't wait for them."""
     staff = [connect("staff") for _ in range(CROWD)]
@@ -171,13 +188,14 @@ def main():
         replies = stream(late + timely[:1000])
         assert replies == {"OK recorded\n": len(late), "OK duplicate\n": 1000}, replies
 
+        lives = withdraw_starts(lives)
         draft = ask("STATEMENT big 2025-02")
         close_while_reporting("2025-02", timely[0])
         assert ask("STATEMENT big 2025-02") == draft
         assert ask("STATEMENT big 2025-01") == january
         assert billed_quantities(ask("TOTALS 2025-01") + ask("TOTALS 2025-02")) == timely_quantities(lives)
 
-        for request in ["TOTALS 2025-03", "STATEMENT big 2025-03", "CLOSE 2025-03"]:
+        for request in ["TOTALS 2025-03", "STATEMENT big 2025-03", SUSPECTS, "CLOSE 2025-03"]:
             expect_reports_during(request, timely[0])
 
         send_backlog()
