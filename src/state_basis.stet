@@ -90,6 +90,7 @@ fn State.basis(self, customer: Name, month: YearMonth, horizon: Second) -> Basis
   // It has all of the charges on the customer's earlier statements, and no others.
   claim is_permutation(result.earlier, @charges_before(customer, month))
 
+  withdrawn_ids = @ids_withdrawn_by(customer, month)
   var reports = List<Report>(), recent = List<Report>()
   for row in @events.all().under(customer) {
     invariant every report in reports {
@@ -117,9 +118,7 @@ fn State.basis(self, customer: Name, month: YearMonth, horizon: Second) -> Basis
 
     Arrival { event, open_month, .. } = row.value()
     report = Report { customer, id: row.key().1, event }
-    if @withdrawal(customer, report.id) is some(withdrawal) and withdrawal.open_month <= month {
-      continue
-    }
+    if withdrawn_ids.has(report.id) { continue }
 
     if open_month < month {
       reports.push(report)
@@ -136,6 +135,26 @@ fn State.basis(self, customer: Name, month: YearMonth, horizon: Second) -> Basis
   // Adjustments go on the very next statement, so the drafts for later months have none.
   since = if month == @books().unclosed { @books().first } else { month }
   Basis { customer, month, since, horizon, reports, settled_count, withdrawn, earlier }
+}
+
+// These are read in one walk, since a lookup for each event would double the time of a close.
+fn State.ids_withdrawn_by(self, customer: Name, month: YearMonth) -> Set<Name> {
+  claim every id: Name {
+    result.has(id) == (@withdrawal_by((customer, id), month) is not none)
+  }
+
+  var ids = Set<Name>()
+  for row in @withdrawals.all().under(customer) {
+    invariant every id: Name {
+      ids.has(id)
+        == (@withdrawal_by((customer, id), month) is not none
+          and _rest.rows_left().get((customer, id)) is none)
+    }
+
+    if row.value().open_month <= month { ids.add(row.key().1) }
+  }
+
+  ids
 }
 
 // Returns all of a customer's events that aren't withdrawn, which are those of the open month's
