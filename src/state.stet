@@ -85,6 +85,7 @@ pub fn State.record(edit self, report: Report) -> Receipt {
   claim (result is :recorded) == (known is none)
   claim if result is not :recorded { identical(self, old self) }
   claim (result is not :conflict) == (@events.row(id)?.event == report.event)
+  claim @events.differs_only_at(old @events, id)
 
   // A new event is saved with the month that's open.
   claim if result is :recorded { @events.row(id)?.open_month == @saved_books?.open }
@@ -117,7 +118,15 @@ pub fn State.record_all(edit self, reports: [Report]) -> List<Receipt> {
   }
 
   var receipts = List<Receipt>()
-  for report in reports { receipts.push(@record(report)) }
+  for done, report in reports {
+    invariant receipts.size == done
+    invariant every index in 0..done {
+      @events.row((reports[index].customer, reports[index].id)) is some(arrival)
+        and (receipts[index] is not :conflict) == (arrival.event == reports[index].event)
+    }
+
+    receipts.push(@record(report))
+  }
 
   receipts
 }

@@ -87,6 +87,11 @@ fn State.basis(self, customer: Name, month: YearMonth, horizon: Second) -> Basis
     (index < result.settled_count) == (@events.row((customer, report.id))?.open_month != month)
   }
 
+  // It has just the events that counted at that close and no longer do, with their withdrawals.
+  claim every each: Withdrawn {
+    result.withdrawn.has(each) == @is_newly_withdrawn(each, customer, month)
+  }
+
   // It has all of the charges on the customer's earlier statements, and no others.
   claim is_permutation(result.earlier, @charges_before(customer, month))
 
@@ -169,8 +174,20 @@ pub fn State.standing_reports(self, customer: Name) -> List<Report> {
 
 // Returns the events that counted at the previous close and no longer do, in order of arrival.
 fn State.newly_withdrawn(self, customer: Name, month: YearMonth) -> List<Withdrawn> {
+  claim every each: Withdrawn {
+    result.has(each) == @is_newly_withdrawn(each, customer, month)
+  }
+
   var found = List<((YearMonth, Size), Withdrawn)>()
   for row in @withdrawals.all().under(customer) {
+    invariant every pair in found { @is_newly_withdrawn(pair.1, customer, month) }
+    invariant every each: Withdrawn {
+      if @is_newly_withdrawn(each, customer, month) {
+        (any pair in found { pair.1 == each })
+          or _rest.rows_left().get((customer, each.report.id)) is not none
+      }
+    }
+
     (id, withdrawal) = (row.key().1, row.value())
     if withdrawal.open_month != month { continue }
 
@@ -218,6 +235,21 @@ spec fn State.counts_in(self, report: Report, month: YearMonth) -> Bool {
     and arrival.event == report.event
     and arrival.open_month <= month
     and @withdrawal_by((report.customer, report.id), month) is none
+}
+
+spec fn State.is_newly_withdrawn(
+  self,
+  withdrawn: Withdrawn,
+  customer: Name,
+  month: YearMonth,
+) -> Bool {
+  key = (customer, withdrawn.report.id)
+  withdrawn.report.customer == customer
+    and @events.row(key) is some(arrival)
+    and arrival.event == withdrawn.report.event
+    and arrival.open_month < month
+    and @withdrawals.row(key) == withdrawn.withdrawal
+    and withdrawn.withdrawal.open_month == month
 }
 
 // An event's withdrawal, if that came before the month began to close.
