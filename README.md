@@ -1,5 +1,5 @@
 # Monthly Usage Meter
-A TCP server that turns start, resize and stop reports into monthly statements: worker-hours, and the most seats in use at once. Reports may come twice, late or out of order. A closed statement never changes, and later evidence appears as an adjustment in the open month.
+A TCP server that turns start, resize and stop reports into monthly statements: worker-hours, and the most seats in use at once. Reports may come twice, late or out of order. A closed statement never changes, and later evidence appears as an adjustment in the open month. Staff can list the reports that look wrong, and withdraw them.
 
 ## Running it
     stet build
@@ -44,14 +44,16 @@ A request is one line of words, of up to 1,024 bytes. A client may send up to 25
 | `CLOSE month` | `OK closed`, once every statement is on disk. Months close in order, after they've ended |
 | `STATEMENT customer month` | `OK n closed` or `OK n draft`, and n lines |
 | `TOTALS month` | The same, with every customer's quantities and no traces |
-| `EVENT customer id` | `OK`, the month that was open when the event arrived, and its report |
+| `EVENT customer id` | `OK`, the month that was open when the event arrived, and its report. If it's withdrawn, then also `withdrawn=month by=name reason=reason`, with the month that was open at the withdrawal and the name on that member of staff's token |
+| `WITHDRAW customer id reason` | `OK withdrawn`, once that's on disk. `OK duplicate` if it was already, and nothing changes. `ERR missing` if there's no such event |
+| `SUSPECTS time` | `OK n suspects`, and n lines, each a kind and a report |
 | `STATUS` | `OK first=month open=month`, and `closing=month` if a close isn't finished |
 
-- A customer, an id or a resource is 1 to 128 ASCII letters, digits and `-_.:/@`. An id is unique within its customer.
+- A customer, an id, a resource or a reason is 1 to 128 ASCII letters, digits and `-_.:/@`. An id is unique within its customer.
 - A meter is `workers` or `seats`. A size is how many of them the resource has, from 0 to 1,000,000.
 - A time is RFC 3339, in whole seconds. A month is `YYYY-MM`, in UTC.
 
-A request that's refused gets `ERR` and a word, and changes nothing. src/rejection.stet explains most of the words. The rest close the connection: `auth`, `long` (the line), `full` (too many clients) and `down` (the store failed), as does `unknown`. A request that gets `ERR down` may or may not have been saved, so send it again, and after that or a lost connection, whatever wasn't answered. Every request is safe to repeat, and repeating `CLOSE` finishes one that was interrupted.
+A request that's refused gets `ERR` and a word, and changes nothing. src/rejection.stet explains most of the words. The rest close the connection: `auth`, `long` (the line), `full` (too many clients) and `down` (the store failed), as does `unknown`. A request that gets `ERR down` may or may not have been saved, so send it again, and after that or a lost connection, whatever wasn't answered. A long list of suspects can be cut short by `ERR down` too. Every request is safe to repeat, and repeating `CLOSE` finishes one that was interrupted.
 
 ### Reading a statement
 Each meter has an `adjustment` line for every closed month that has turned out differently, and then a `usage` line. Bill their `hours` or `peak`. `seconds` is exact worker-seconds, and `was` and `now` are the adjusted month's whole quantity, in worker-seconds or seats. The indented lines are the trace:
@@ -61,11 +63,26 @@ Each meter has an `adjustment` line for every closed month that has turned out d
 | `span` | A resource ran at one size, from `from` up to `until`. `began` names the events that gave it that size, and `ended` those that ended it, if any did in this month. For workers the spans add up to the quantity |
 | `peak` | When the seats first reached their peak. The spans below it are those in use then |
 | `late` | An event that came after the previous close, for a resource whose month changed |
-| `removed`, `added` | The spans that late events replaced, and their replacements. The difference is the adjustment |
+| `withdrawn` | An event that counted at the previous close and no longer does, for a resource whose month changed, with who withdrew it and why |
+| `removed`, `added` | The spans that late events and withdrawals replaced, and their replacements. The difference is the adjustment |
+
+### Finding and withdrawing bad reports
+`SUSPECTS` lists the events to look into before a close, by customer, then time, then id. It lists those dated strictly before its time, but judges them by all of the events that aren't withdrawn, including later ones. It answers during an unfinished close too. Each event gets the first kind that fits:
+
+| Kind | Meaning |
+|-|-|
+| `unstopped` | A start or a resize in the last second in which its resource has any event, if that's left running. Its stop is lost, or it's still in use |
+| `restarted` | A start of a resource that was running just before that second, and has no stop in it |
+| `stray` | A stop or a resize of a resource that wasn't running just before that second, and has no start in it |
+
+`WITHDRAW` takes an event back for good. From the open month on, quantities are worked out as if it had never been sent, and earlier months are corrected by adjustments. Its id stays taken, so send a corrected report under a new one.
+
+Data from before these commands opens as it is. Once this release has saved an event or a withdrawal, the earlier one won't open it again.
 
 ## What's proved
 Of a statement's quantities:
-- A statement is drawn from all of its own customer's events that came before its month began to close, once each, and from all the charges on their earlier statements.
+- A statement is drawn from all of its own customer's events that had come, and hadn't been withdrawn, when its month began to close, once each, and from all the charges on their earlier statements.
+- The events that it treats as newly withdrawn are just those that counted at the previous close and no longer do, each with its own withdrawal.
 - The same events give the same spans, in whatever order they came. No span comes before a start of its own resource, on its own meter.
 - A month's workers are just the worker-seconds of the spans that fall in it. Each month begins where the last one ends, and splitting there neither loses a second nor counts one twice.
 - A month's seats are the most that the spans have in use at one of its instants, where a seat is no longer in use at the instant of its release.
@@ -73,15 +90,17 @@ Of a statement's quantities:
 - Each charge goes from what had been billed to what's now measured, and a statement charges a month and meter at most once.
 
 Of every change to the stored data, including any that's added later. These are also checked on every write:
-- No change alters or removes a saved event or a customer, touches a closed month's saved statements, or reopens a month.
-- A new event or customer counts from the open month, and a new event's customer is on the list. So once a month has begun to close, its events and its customers are fixed.
+- No change alters or removes a saved event, withdrawal or customer, touches a closed month's saved statements, or reopens a month.
+- A new event, withdrawal or customer counts from the open month. A new event's customer is on the list, and a new withdrawal's event is saved. So once a month has begun to close, its events, withdrawals and customers are fixed.
 - A statement is only saved while its month is being closed, and no part of one is removed.
 
 And of the server:
 - An event is recorded just when its id is new, and a repeat changes nothing. Each report in a batch gets its own receipt, and no event is saved that wasn't in the batch.
+- A withdrawal is saved just when its event exists and has none yet, with the name and the reason that were given. A repeat changes nothing.
+- The events that are gathered to find a customer's suspects are all of theirs that count in the open month, once each.
 - A month begins to close only when those before it are closed, and it's over by the time given. It isn't refused then, at least before the year 9999.
 - A month's list of customers has each of those with a statement in it, once. When a close asks for a customer's statement, it's given none only if that's saved already. A closed statement's text is its saved pages, in order.
-- A connection gets a role only if the server library accepted a token from that role's list, and keeps that role. A reporter can't close or read, staff can't report, and a client that hasn't signed in can't reach the store.
+- A connection gets a role only if the server library accepted a token from that role's list, and keeps that role and that token's name. A reporter can't withdraw, close or read, staff can't report, and a client that hasn't signed in can't reach the store.
 
 The proofs take the store's word for what its tables hold, and are about the calls that return.
 
@@ -89,10 +108,11 @@ The proofs take the store's word for what its tables hold, and are about the cal
 A month is marked closed only if every one of its customers has a summary saved, and a summary is saved only if all of its pages are. A change that fails either check saves nothing. Given those checks, it's proved that a closed month has a whole statement for every customer whose events count in it. That proof starts from an empty store, and doesn't look at data that an earlier release saved.
 
 ## What's only tested
-- **That spans follow the other rules in NOTES.md,** including that a started resource has any, their sizes, and where they end. It's proved that only a start or a stop changes whether a resource runs within one second, but not how those seconds are joined up. Spans are compared with a slow model of timely delivery, which has two customers, parts of hours, the seconds around each month's end, and events that come during a close. Another test shows that a resource's spans don't overlap, and that later events leave earlier spans alone.
-- **That a statement's text, its traces and `TOTALS` agree with its charges.** The model checks those too.
+- **That spans follow the other rules in NOTES.md,** including that a started resource has any, their sizes, and where they end. It's proved that only a start or a stop changes whether a resource runs within one second, but not how those seconds are joined up. Spans are compared with a slow model of timely delivery, which has two customers, parts of hours, the seconds around each month's end, and events and withdrawals that come during a close. Another test shows that a resource's spans don't overlap, and that later events leave earlier spans alone.
+- **That a statement's text, its traces and `TOTALS` agree with its charges.** The model checks those too. Which `withdrawn` lines an adjustment has, and their order, are only tested.
+- **Which events are suspects, their kinds and their order.** Those are compared with a slow model, on generated events and on every four events of one resource in three seconds. Another test shows that a resource is `unstopped` just if it would be billed forever.
 - **That a close saves what it drew up, under the right customer, and finishes.** It reads and saves in many steps, and the proofs see one at a time.
-- The months' dates, parsing, that replies match their receipts, that the time given is the server's, that a wrong token is refused, races, and surviving crashes and power failures.
+- The months' dates, parsing, that replies match their receipts, that a withdrawal's name and reason get from its request to the store, that the time given is the server's, that a wrong token is refused, races, and surviving crashes and power failures.
 
 ## Size
 A draft or a close reads each customer's whole history, one customer in memory at a time, while reports keep being accepted. On a four-core machine, test/run.py took in two million events at over 100,000 a second, and closed a month in 5 s and under 500 MB, with half of the events in one customer. Twelve million closed in 33 s. The close's last check holds reports up for 0.1 s with 20,000 customers, and for 3 s with a million.
@@ -100,4 +120,4 @@ A draft or a close reads each customer's whole history, one customer in memory a
 Nothing is ever deleted, so the largest customer's history has to fit in memory, once for each draft or close that's running. Three million events in one customer took 2 GB. If it doesn't fit, that connection is reset. A close then stays unfinished, with no drafts for anyone, until it's repeated on a server with more memory. Reports are still accepted.
 
 ## The code
-In src/, **lifetimes** turns events into spans, **usage** measures those, **billing** makes charges of them, and **statements** writes those out. **state** has the stored tables, with their rules in **state_rules** and what a statement is drawn from in **state_basis**. **books** says which months are closed, and **closing** closes one. **talk** handles a connection, with **access**, **protocol** and **queries**.
+In src/, **lifetimes** turns events into spans, **usage** measures those, **billing** makes charges of them, and **statements** writes those out. **suspects** judges one customer's events, and **suspect_list** sends everyone's. **state** has the stored tables, with their rules in **state_rules** and what a statement is drawn from in **state_basis**. **books** says which months are closed, and **closing** closes one. **talk** handles a connection, with **access**, **protocol** and **queries**.
