@@ -68,7 +68,7 @@ pub fn draw_up(basis: Basis) -> Statement {
       if other == meter {
         ignores_other_meters(basis, due, charges, other)
       } else {
-        ignores_other_meters(basis, charges, due, other)
+        ignores_other_meters(basis, charges, due, other)  // An earlier meter stays settled.
       }
     }
 
