@@ -117,7 +117,9 @@ A month is marked closed only if every one of its customers has a summary saved,
 ## Size
 A draft or a close reads each customer's whole history, one customer in memory at a time, while reports keep being accepted. On a four-core machine, test/run.py took in two million events at over 100,000 a second, and closed a month in 5 s and under 500 MB, with half of the events in one customer. Twelve million closed in 33 s. The close's last check holds reports up for 0.1 s with 20,000 customers, and for 3 s with a million.
 
-Nothing is ever deleted, so the largest customer's history has to fit in memory, once for each draft or close that's running. Three million events in one customer took 2 GB. If it doesn't fit, that connection is reset. A close then stays unfinished, with no drafts for anyone, until it's repeated on a server with more memory. Reports are still accepted.
+`SUSPECTS` also reads one customer at a time while reports keep being accepted, and takes up to twice as long as a draft of the totals. Its reply is sent as it's made: three million suspects among 20,000 customers, 460 MB of lines, took 8 s and 60 MB.
+
+Nothing is ever deleted, so the largest customer's history has to fit in memory, once for each draft, close or `SUSPECTS` that's running. Three million events in one customer took 2 GB. If it doesn't fit, that connection is reset. A close then stays unfinished, with no drafts for anyone, until it's repeated on a server with more memory. Reports are still accepted.
 
 ## The code
 In src/, **lifetimes** turns events into spans, **usage** measures those, **billing** makes charges of them, and **statements** writes those out. **suspects** judges one customer's events, and **suspect_list** sends everyone's. **state** has the stored tables, with their rules in **state_rules** and what a statement is drawn from in **state_basis**. **books** says which months are closed, and **closing** closes one. **talk** handles a connection, with **access**, **protocol** and **queries**.
