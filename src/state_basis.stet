@@ -274,7 +274,7 @@ proof fn same_charges(one: [((Name, YearMonth), Summary)], other: [((Name, YearM
       == other.flat_map(row => row.1.charges).count_of(charge)
   } by {
     count_in_rows(one, charge)
-    count_in_rows(other, charge)  // Both counts are sums,
+    count_in_rows(other, charge)                                        // Both counts are sums,
     permutation_sum(one, other, row => row.1.charges.count_of(charge))  // which are equal.
   }
 }
