@@ -1,7 +1,8 @@
 # Notes
 
 ## Open questions
-- **In what order did the events that an earlier release saved arrive?** `withdrawn` lines go in order of arrival, but that release saved only the month that was open. Among the events of one such month, its events are taken to have come first, in order of id.
+- **Is a customer with something left to bill "still in use"?** They're taken to be, since retiring them would drop a charge or a credit and break rule 2. So a customer who has left can be retired only once their last month has begun to close.
+- **May a withdrawal bring a retired customer back?** Only a new report was said to. But withdrawing one of their events can leave a credit or a charge, which rule 2 says has to reach a statement. So such a withdrawal brings them back, and any other leaves them retired.
 
 ## Rules that must always hold
 1. A closed statement never changes, and nor do a closed month's totals or who has a statement in it.
@@ -10,10 +11,12 @@
 4. An event that was acknowledged is never lost or altered.
 5. The peak is the most seats in use at one instant. A seat released at the instant another is taken doesn't raise it.
 6. Every second of a resource's life is billed in just one month.
-7. Only billing staff close months, withdraw events, and read statements and suspects.
+7. Only billing staff close months, withdraw events, retire customers, and read statements and suspects.
 8. A month is closed only once every customer's whole statement is saved.
 9. An acknowledged withdrawal is never lost, altered or undone, and its event stays on record as it was reported.
-10. No withdrawal changes the statements or totals of a month that has begun to close.
+10. No withdrawal, retirement or return changes the statements or totals of a month that has begun to close.
+11. Retiring a customer changes nothing for any other customer.
+12. An acknowledged retirement survives a crash, and no report is refused or lost because of one.
 
 ## Other rules
 ### Settled by the owner
@@ -24,13 +27,22 @@
 - A month closes for everyone together, and there's no limit on how late an event may be.
 - A late event is listed under each month that it adjusts.
 - At most 20,000 customers are expected, so the close's last check may hold up reports while it looks at each.
+- Events that an earlier release saved without their order of arrival go by the month that was open, and then by id. Within that month they come before any that have an order.
 
 ### Withdrawals and suspects
 - A withdrawal counts from the month that's open when it arrives. An event that arrives and is withdrawn while one month is open appears in no statement.
-- A withdrawn event keeps its id, and its customer keeps their statements, even if they're all zeros.
+- A withdrawn event keeps its id, and its customer keeps getting statements until they're retired, even if they're all zeros.
 - `by=` gives the name that the token had at the withdrawal, just as it's written there. It may have spaces, or letters outside ASCII.
 - Suspects are judged on every event that's received and not withdrawn, whatever its date and whichever months are closed. A resource of size 0 is still running.
 - A list of suspects shows one moment, however long it takes to send.
+
+### Retirement
+- A customer is in use while a resource of any size runs at the server's present time or will run later, even if its stop has been reported. They're also in use while the open month or a later one has usage or an adjustment for them, even adjustments that cancel out.
+- A retirement counts from the month that's open when it arrives, and so does a return. Earlier statements can still be read, and stay in their months' totals.
+- A month that began to close while a customer was retired never has a statement for them. Usage that turns up for it is an adjustment.
+- A customer can be retired during an unfinished close. They keep that month's statement, and what it charges counts as billed.
+- A customer who has come back stays until staff retire them again, even if what brought them back is withdrawn.
+- A withdrawal that only leaves a resource of size 0 running has nothing to bill, so its customer stays retired.
 
 ### Lifetimes, statements and connections
 - A resource is known by its customer, its meter and its name, and may start again after it has stopped.
@@ -44,7 +56,7 @@
 - The open month is the first that hasn't begun to close, even if it has ended. Only its statement has adjustments.
 - A draft counts up to the server's present time. There are no drafts while a close is unfinished.
 - A close that loses its connection may still take effect, even after a later request has been given a draft.
-- A customer has a statement for every month from the one that was open when their first event arrived, even if it's all zeros.
+- A customer has a statement for every month from the one that was open when their first event arrived, even if it's all zeros, except while they're retired.
 - An adjustment lists all of a changed resource's late and newly withdrawn events up to that month's end. The late ones are in order of id, and the withdrawn ones in order of arrival.
 - Late events and withdrawals that leave a month's quantity as it was make no adjustment.
 - A month's hours are rounded half up to four places, and an adjustment's are the difference of two such totals.
