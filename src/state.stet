@@ -7,6 +7,7 @@ import server/store
 import ./billing { Charge }
 import ./books { Books }
 import ./calendar { Second }
+import ./customers { Customer }
 import ./events { Event, Meter, Name, Report, Withdrawal }
 import ./lifetimes
 import ./rejection { Rejection }
@@ -17,9 +18,6 @@ pub data Arrival {
   open_month: YearMonth,  // The month that was open when it arrived.
   position: Size = 0,     // How many events came before it. The first releases didn't save this.
 }
-
-// A customer has a statement for each month from the one that was open at their first event.
-data Customer { since: YearMonth }
 
 // A statement is saved as it was written, so that no later release can word or count it otherwise.
 // Its text may be long, so that's cut into pages, which are saved ahead of the summary.
@@ -90,6 +88,10 @@ pub fn State.record(edit self, report: Report) -> Receipt {
   // A new event is saved with the month that's open.
   claim if result is :recorded { @events.row(id)?.open_month == @saved_books?.open }
 
+  // It brings its customer back if they were retired, and nobody else.
+  claim if result is :recorded { not @is_retired(report.customer) }
+  claim @customers.differs_only_at(old @customers, report.customer)
+
   key = (report.customer, report.id)
   if @events.get(key) is some(arrival) {
     return if arrival.event == report.event { :duplicate } else { :conflict }
@@ -101,6 +103,7 @@ pub fn State.record(edit self, report: Report) -> Receipt {
     @customers.insert(report.customer, Customer { since: open_month })
   }
 
+  @bring_back(report.customer)
   :recorded
 }
 
@@ -141,18 +144,22 @@ spec fn keeps_events(before: State, after: State) -> Bool {
   }
 }
 
-// Whatever events and customers are new count from the open month, and no event lacks its customer.
+// Whatever events and customers are new or back count from the open month, and no new event's
+// customer is missing or retired.
 spec fn adds_to_open_month(before: State, after: State) -> Bool {
   open = before.saved_books?.open
   events_do = every key: (Name, Name) {
     if before.events.row(key) is none and after.events.row(key) is some(arrival) {
-      arrival.open_month == open and after.customers.row(key.0) is not none
+      arrival.open_month == open and after.customers.row(key.0)?.is_retired() == false
     }
   }
 
   customers_do = every name: Name {
     after.customers.row(name) == before.customers.row(name)
       or (before.customers.row(name) is none and after.customers.row(name)?.since == open)
+      or (before.customers.row(name) is some(was)
+        and open is some(month)
+        and after.customers.row(name) == was.brought_back(month))
   }
 
   events_do and customers_do
@@ -201,16 +208,31 @@ pub fn State.withdrawal(self, customer: Name, id: Name) -> Withdrawal? {
   @withdrawals.get((customer, id))
 }
 
+// ## Retirement
+
+pub fn State.is_retired(self, customer: Name) -> Bool {
+  @customers.get(customer) is some(known) and known.is_retired()
+}
+
+fn State.bring_back(edit self, customer: Name) {
+  if @customers.get(customer) is some(known) and known.is_retired() {
+    @customers.put(customer, known.brought_back(@books().open))
+  }
+}
+
+// Returns every customer in order of name, including those who are retired.
+pub fn State.all_customers(self) -> List<Name> { @customers.all().keys() }
+
 // ## Statements
 
 spec fn State.is_listed(self, customer: Name, month: YearMonth) -> Bool {
-  @customers.row(customer) is some(known) and known.since <= month
+  @customers.row(customer) is some(known) and known.has_statement(month)
 }
 
 pub fn State.has_statement(self, customer: Name, month: YearMonth) -> Bool {
   claim result == @is_listed(customer, month)
 
-  @customers.get(customer) is some(known) and known.since <= month
+  @customers.get(customer) is some(known) and known.has_statement(month)
 }
 
 // Returns the customers who have a statement for a month, in order of name.
@@ -218,7 +240,7 @@ pub fn State.customers_in(self, month: YearMonth) -> List<Name> {
   claim every customer: Name { result.has(customer) == @is_listed(customer, month) }
   claim result.all_distinct(customer => customer)
 
-  @customers.all().keys().filter(customer => @has_statement(customer, month))
+  @all_customers().filter(customer => @has_statement(customer, month))
 }
 
 // Saves parts of customers' statements for the month that's being closed. If two clients close it

@@ -72,6 +72,39 @@ test "a customer can join from the open month, but can't join, leave or be moved
   expect not is_allowed(state => state.customers.remove("acme"))
 }
 
+test "a customer retires from the open month, and from no other" {
+  month = each(october, november, december)
+  retired = Customer { since: october, retired_from: month }
+  expect is_allowed(state => state.customers.put("acme", retired)) == (month == november)
+  expect is_allowed_from(closing_november(), state => state.customers.put("acme", retired))
+    == (month == december)
+}
+
+// Returns a State in which November is being closed without acme, who is retired.
+fn without_acme() -> State {
+  var state = in_november()
+  state.customers.put("acme", Customer { since: october, retired_from: november })
+  state.begin_closing(november, calendar.period_of(november).until)
+  state
+}
+
+test "a customer who comes back has missed just the months that they were retired for" {
+  gap = customers.Gap { from: each(october, november), until: each(november, december) }
+  back = Customer { since: october, gaps: each([], [gap]) }
+  expect is_allowed_from(without_acme(), state => state.customers.put("acme", back))
+    == (back.gaps == [customers.Gap { from: november, until: december }])
+}
+
+test "a new event brings its customer back, and can't be saved without that" {
+  var state = without_acme()
+  arrival = Arrival { event: stop, open_month: december }
+  expect not is_allowed_from(state, after => after.events.put(("acme", "e2"), arrival))
+
+  expect state.record(Report { customer: "acme", id: "e2", event: stop }) == :recorded
+  expect [october, november, december].map(month => state.has_statement("acme", month))
+    == [true, false, true]
+}
+
 fn withdrawn_in(open_month: YearMonth) -> Withdrawal {
   Withdrawal { open_month, staff: "ann", reason: "typo" }
 }

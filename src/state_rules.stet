@@ -10,19 +10,25 @@ pub State is saved_state.Stored {
     // These three keep a month's events and customers as they were when it began to close.
     open = after.saved_books?.open
     events_are_current = after.events.all_changes(before.events, (key, _, arrival) => {
-      arrival?.open_month == open and after.customers.has(key.0)
+      arrival?.open_month == open and after.customers.get(key.0)?.is_retired() == false
     })
 
     kept_events_are_current = tx.keeps_rule(
-      "a new event counts from the open month, for a listed customer",
+      "a new event counts from the open month, for a customer who is listed and not retired",
       events_are_current,
     )
     proved require kept_events_are_current
 
-    customers_are_fixed = after.customers.all_old_rows(before.customers, _ => false)
-    kept_customers_are_fixed =
-      tx.keeps_rule("a customer is never changed or removed", customers_are_fixed)
-    proved require kept_customers_are_fixed
+    customers_stay = after.customers.all_changes(before.customers, (_, old_row, new_row) => {
+      was = old_row else return true
+      open is some(month) and (new_row == was.retired(month) or new_row == was.brought_back(month))
+    })
+
+    kept_customers_stay = tx.keeps_rule(
+      "a customer is never removed, and only retires or comes back from the open month",
+      customers_stay,
+    )
+    proved require kept_customers_stay
 
     customers_are_current = after.customers.all_new_values(
       before.customers,
@@ -121,8 +127,8 @@ spec fn keeps_the_past(before: State, after: State) -> Bool {
   }
 }
 
-// Each event's customer has a statement in the month that the event came in, and from then on. In a
-// closed month, every such statement is saved whole.
+// Each event's customer has a statement in the month that the event came in, and from then on,
+// except while they're retired. In a closed month, every such statement is saved whole.
 spec fn State.is_valid(self) -> Bool {
   customers_are_known = every name: Name {
     if @customers.row(name) is some(customer) {
@@ -131,7 +137,9 @@ spec fn State.is_valid(self) -> Bool {
   }
 
   events_are_billed = every key: (Name, Name) {
-    if @events.row(key) is some(arrival) { @is_listed(key.0, arrival.open_month) }
+    if @events.row(key) is some(arrival) {
+      @customers.row(key.0) is some(customer) and customer.since <= arrival.open_month
+    }
   }
 
   closed_months_are_saved = every key: (Name, YearMonth) {

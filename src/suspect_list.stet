@@ -12,7 +12,7 @@ const piece_size = 64 << 10
 // come first, so the suspects are found twice, in the one snapshot.
 pub fn write<E>(snapshot: Frozen<State>, cutoff: Second, send: fn(Str) fails E) -> Text {
   var count = 0, customers = List<Name>()
-  for customer in store.read_state(snapshot, state => state.customers_in(state.books().open)) {
+  for customer in store.read_state(snapshot, state => state.all_customers()) {
     found = suspects_of(snapshot, customer, cutoff).size
     count += found
     if found > 0 { customers.push(customer) }

@@ -1,0 +1,35 @@
+// The months in which a customer has a statement.
+import time { YearMonth }
+
+pub data Customer {
+  since: YearMonth,                 // The month that was open at their first event.
+  retired_from: YearMonth? = none,  // If they're retired, the month that was open then.
+  gaps: List<Gap> = [],             // The retirements that they've come back from.
+}
+
+// It includes `from`, but not `until`.
+pub data Gap { from: YearMonth, until: YearMonth }
+
+pub fn Customer.is_retired(self) -> Bool { @retired_from is not none }
+
+pub fn Customer.has_statement(self, month: YearMonth) -> Bool {
+  @since <= month
+    and not (@retired_from is some(from) and from <= month)
+    and not @gaps.any(gap => gap.from <= month < gap.until)
+}
+
+// Returns the customer as retired from the open month on, unless they're retired already.
+pub fn Customer.retired(self, open: YearMonth) -> Customer {
+  Customer { ..self, retired_from: @retired_from else open }
+}
+
+// Returns the customer as back from the open month on. The months that they missed stay missed.
+pub fn Customer.brought_back(self, open: YearMonth) -> Customer {
+  claim every month: YearMonth {
+    if month < open { result.has_statement(month) == @has_statement(month) }
+  }
+
+  var back = Customer { ..self, retired_from: none }
+  if @retired_from is some(from) and from < open { back.gaps.push(Gap { from, until: open }) }
+  back
+}
