@@ -86,6 +86,20 @@ pub fn charges(
   due
 }
 
+// Whether the statements from `open` on would have nothing to charge or credit on a meter.
+// `earlier` has the charges on all of the customer's statements before that, back to `first`.
+pub fn is_billed_in_full(
+  spans: [Span],
+  meter: Meter,
+  earlier: [Charge],
+  first: YearMonth,
+  open: YearMonth,
+) -> Bool {
+  opened_at = calendar.period_of(open).from
+  spans.all(span => span.units == 0 or span.until <= opened_at)
+    and charges(spans, meter, earlier, first, open).all(charge => charge.now == charge.was)
+}
+
 // Returns what the spans measure in a month.
 pub fn used(spans: [Span], month: YearMonth, meter: Meter) -> Quantity {
   spec period = calendar.period_of(month)

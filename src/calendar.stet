@@ -3,7 +3,7 @@ import time { YearMonth }
 
 const seconds_per_day = 86_400
 
-const end_of_time = 253_402_300_800  // The midnight that ends the year 9999.
+pub const end_of_time = 253_402_300_800  // The midnight that ends the year 9999.
 
 // Seconds since 1970, from the start of the year 0.
 pub type Second = Int where -62_167_219_200 <= it <= end_of_time

@@ -1,5 +1,5 @@
 // The stored data.
-part state_rules, state_basis
+part state_rules, state_basis, state_retirement
 
 import time { YearMonth }
 import server/saved_state
@@ -208,21 +208,6 @@ pub fn State.withdrawal(self, customer: Name, id: Name) -> Withdrawal? {
   @withdrawals.get((customer, id))
 }
 
-// ## Retirement
-
-pub fn State.is_retired(self, customer: Name) -> Bool {
-  @customers.get(customer) is some(known) and known.is_retired()
-}
-
-fn State.bring_back(edit self, customer: Name) {
-  if @customers.get(customer) is some(known) and known.is_retired() {
-    @customers.put(customer, known.brought_back(@books().open))
-  }
-}
-
-// Returns every customer in order of name, including those who are retired.
-pub fn State.all_customers(self) -> List<Name> { @customers.all().keys() }
-
 // ## Statements
 
 spec fn State.is_listed(self, customer: Name, month: YearMonth) -> Bool {
@@ -234,6 +219,9 @@ pub fn State.has_statement(self, customer: Name, month: YearMonth) -> Bool {
 
   @customers.get(customer) is some(known) and known.has_statement(month)
 }
+
+// Returns every customer in order of name, including those who are retired.
+pub fn State.all_customers(self) -> List<Name> { @customers.all().keys() }
 
 // Returns the customers who have a statement for a month, in order of name.
 pub fn State.customers_in(self, month: YearMonth) -> List<Name> {

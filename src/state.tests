@@ -1,6 +1,7 @@
 // These tests break each rule in `State.rules` on purpose, which the commands never do.
 import sim
 import tasks
+import ./helpers { state_after }
 
 const october = YearMonth { year: 2026, month: 10 }
 const november = YearMonth { year: 2026, month: 11 }
@@ -206,4 +207,25 @@ test "events that were saved without a position come first, by month and then by
   for id in ["a", "b", "c", "z"] { _ = state.withdraw("acme", id, "ann", "typo") }
 
   expect state.newly_withdrawn("acme", december).map(each => each.report.id) == ["z", "b", "c", "a"]
+}
+
+// ## Reviews
+
+const start_web = "START acme e1 workers web 2026-10-31T20:00:00Z 2"
+const stop_web = "STOP acme e2 workers web 2026-11-01T00:00:00Z"
+
+test "usage counts as billed from when its month begins to close" {
+  var state = state_after([start_web, stop_web])
+  expect not state.review("acme", none, helpers.now).is_billed
+  state.begin_closing(october, helpers.now)
+  expect state.review("acme", none, helpers.now).is_billed
+  expect helpers.send(edit state, "CLOSE 2026-10") == "OK closed"
+  expect state.review("acme", none, helpers.now).is_billed
+}
+
+test "a review can leave out an event that's about to be withdrawn" {
+  id: Name = each("e1", "e2")
+  review = state_after([start_web, stop_web, "CLOSE 2026-10"]).review("acme", id, helpers.now)
+  expect not review.is_billed
+  expect review.is_running == (id == "e2")
 }
