@@ -12,7 +12,11 @@ pub const now = calendar.parse_second("2027-01-06T00:00:00Z") else panic("that's
 pub fn send(edit state: State, line: Str) -> Text {
   reply = match protocol.parse(line) {
     :report(report) => "OK {state.record(report).name}"
-    :withdraw(customer, id, reason) => "OK {state.withdraw(customer, id, "ann", reason).name}"
+    :withdraw(customer, id, reason) => {
+      receipt = state.withdraw(customer, id, "ann", reason)
+        else state.withdraw(customer, id, "ann", reason, state.review(customer, id, now))
+      "OK {receipt?.name else panic("the review is new")}"
+    }
     :close(month) => {
       state.begin_closing(month, now)
       for customer in state.customers_in(month) {

@@ -171,35 +171,55 @@ pub fn State.arrival(self, customer: Name, id: Name) -> Arrival? { @events.get((
 
 pub type WithdrawalReceipt = withdrawn | duplicate
 
+// Returns none if the customer is retired, unless it's given an up-to-date review of them without
+// this event. They come back if that leaves anything to bill, which would otherwise be lost.
 pub fn State.withdraw(
   edit self,
   customer: Name,
   id: Name,
   staff: Str,
   reason: Name,
-) -> WithdrawalReceipt {
+  review: Review? = none,
+) -> WithdrawalReceipt? {
+  spec was_retired = (old self).is_retired(customer)
+
   // Any event can be withdrawn, once. A repeat or a refusal changes nothing.
   claim fails == ((old @events).row((customer, id)) is none)
   claim if succeeds {
-    (result is :withdrawn) == ((old @withdrawals).row((customer, id)) is none)
+    (result == :duplicate) == ((old @withdrawals).row((customer, id)) is not none)
   }
 
-  claim if fails or result is :duplicate { identical(self, old self) }
+  claim if succeeds and result is none { was_retired }
+  claim if fails or result != :withdrawn { identical(self, old self) }
 
-  // It's saved with who asked, why, and the month that's open, and nothing else changes.
-  claim if succeeds and result is :withdrawn {
+  // It's saved with who asked, why, and the month that's open.
+  claim if succeeds and result == :withdrawn {
     @withdrawals.row((customer, id)) is some(saved)
       and saved.staff == staff
       and saved.reason == reason
       and saved.open_month == @saved_books?.open
   }
 
+  // Its customer stays retired just if the review found nothing to bill.
+  claim if succeeds and result == :withdrawn {
+    @is_retired(customer) == (was_retired and review?.is_billed == true)
+  }
+
+  // Nothing else changes.
   claim @withdrawals.differs_only_at(old @withdrawals, (customer, id))
-  claim identical(self, State { ..old self, withdrawals: @withdrawals })
+  claim identical(self, State { ..old self, withdrawals: @withdrawals, customers: @customers })
+  claim @customers.differs_only_at(old @customers, customer)
+  claim if @is_retired(customer) == was_retired { identical(@customers, old @customers) }
 
   key = (customer, id)
   if not @events.has(key) { fail Rejection.missing }
   if @withdrawals.has(key) { return :duplicate }
+  if @is_retired(customer) {
+    found = try review
+    if found.subject != @subject(customer, id) { return none }
+    if not found.is_billed { @bring_back(customer) }
+  }
+
   @withdrawals.insert(key, Withdrawal { open_month: @books().open, staff, reason })
   :withdrawn
 }

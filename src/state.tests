@@ -229,3 +229,26 @@ test "a review can leave out an event that's about to be withdrawn" {
   expect not review.is_billed
   expect review.is_running == (id == "e2")
 }
+
+test "a withdrawal brings a retired customer back just if it leaves something to bill" {
+  stray = "STOP acme e3 seats ann 2026-10-15T00:00:00Z"
+  var state = state_after([start_web, stop_web, stray, "CLOSE 2026-10"])
+  state.customers.put("acme", Customer { since: october, retired_from: november })
+
+  id = each("e1", "e2", "e3")
+  expect helpers.send(edit state, "WITHDRAW acme {id} x") == "OK withdrawn"
+  expect state.is_retired("acme") == (id == "e3")
+}
+
+test "a withdrawal doesn't trust a review of another event, or from before another withdrawal" {
+  // Either stop can go, but not both.
+  var state = state_after([start_web, stop_web, stop_web.replace("e2", "e3"), "CLOSE 2026-10"])
+  state.customers.put("acme", Customer { since: october, retired_from: november })
+  first = state.review("acme", "e2", helpers.now)
+  second = state.review("acme", "e3", helpers.now)
+
+  expect state.withdraw("acme", "e1", "ann", "x", first) is none
+  expect state.withdraw("acme", "e2", "ann", "x", first) == :withdrawn
+  expect state.withdraw("acme", "e3", "ann", "x", second) is none
+  expect state.is_retired("acme") and state.withdrawal("acme", "e3") is none
+}

@@ -11,7 +11,7 @@ import ./events { Name, Report }
 import ./protocol
 import ./queries
 import ./rejection { Rejection }
-import ./state { database }
+import ./state { database, Review }
 import ./suspect_list
 
 const max_line_size = 1_024
@@ -135,9 +135,30 @@ fn record(reports: [Report]) -> Text {
 }
 
 fn withdraw(customer: Name, id: Name, staff: Str, reason: Name) -> Text {
-  receipt =
-    database.change(rules.no_caller(), (state, _) => state.withdraw(customer, id, staff, reason))
+  receipt = with_review(
+    customer,
+    id,
+    review => database.change(
+      rules.no_caller(),
+      (state, _) => state.withdraw(customer, id, staff, reason, review),
+    ),
+  )
   "OK {receipt.name}\n"
+}
+
+// Tries a change with no review of the customer, and then with a new one for as long as it returns
+// none. Reports don't wait for a review, so one of the customer's own may put it out of date.
+fn with_review<T: Copy + Owned, E>(
+  customer: Name,
+  without: Name?,
+  change: fn(Review?) -> T? fails E,
+) -> T {
+  var review: Review? = none
+  loop {
+    if change(review) is some(receipt) { return receipt }
+    now = Clock.now().seconds()
+    review = store.read_state(database.state(), state => state.review(customer, without, now))
+  }
 }
 
 pub fn send_goodbye(socket: net.Conn, reason: listener.EndReason) {
