@@ -17,6 +17,10 @@ pub fn send(edit state: State, line: Str) -> Text {
         else state.withdraw(customer, id, "ann", reason, state.review(customer, id, now))
       "OK {receipt?.name else panic("the review is new")}"
     }
+    :retire(customer) => {
+      receipt = state.retire(customer, state.review(customer, none, now))
+      "OK {receipt?.name else panic("the review is new")}"
+    }
     :close(month) => {
       state.begin_closing(month, now)
       for customer in state.customers_in(month) {

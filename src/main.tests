@@ -252,6 +252,7 @@ test "a reporter can only report, and staff can't" {
     expect send("reporter", start_web) == "OK recorded"
     for line in [
       "WITHDRAW acme e1 typo",
+      "RETIRE acme",
       "CLOSE 2026-10",
       "STATEMENT acme 2026-10",
       "TOTALS 2026-10",
@@ -558,5 +559,84 @@ test "a list of suspects that isn't being read holds nobody up, and stays as it 
     lines = stops[1..].map(line => "stray {line}\n").join("")
     expect write_bytes("list", "", 10s).bytes().utf8_lossy()
       == "OK withdrawn\nOK 999 suspects\n{lines}"
+  })
+}
+
+// ## Retirement
+
+const mistyped = "START acmee e1 workers web 2026-10-31T20:00:00Z 2"
+const acme_in_october = "{right_usage}\nusage acme 2026-10 seats peak=0"
+
+const acme_in_november =
+  "usage acme 2026-11 workers hours=0.0000 seconds=0\nusage acme 2026-11 seats peak=0"
+
+fn retire_mistyped_name() {
+  lines = "START acme e1 workers web 2026-10-31T20:00:00Z 2\n{stop_web}\n{mistyped}"
+  expect send("reporter", lines) == "OK recorded\nOK recorded\nOK recorded"
+  expect send("staff", "RETIRE acmee") == "ERR active"
+  expect send("staff", "WITHDRAW acmee e1 typo") == "OK withdrawn"
+  expect send("staff", "RETIRE acmee") == "OK retired"
+  expect send("staff", "STATEMENT acmee 2026-10") == "ERR missing"
+  expect send("staff", "TOTALS 2026-10") == "OK 2 draft\n{acme_in_october}"
+}
+
+test "a mistyped name is retired, and stays so through a crash, repeats, refusals and a close" {
+  with_server(() => {
+    retire_mistyped_name()
+    scenarios.kill()
+    start([])
+    for (who, line, reply) in [
+      ("staff", "RETIRE acmee", "OK duplicate"),
+      ("staff", "RETIRE nobody", "ERR missing"),
+      ("staff", "RETIRE", "ERR args"),
+      ("staff", "RETIRE a=b", "ERR bad"),
+      ("reporter", "RETIRE acmee", "ERR denied"),
+      ("reporter", mistyped, "OK duplicate"),
+      ("reporter", "START acmee e1 workers web 2026-10-31T20:00:00Z 3", "ERR conflict"),
+    ] {
+      expect send(who, line) == reply
+    }
+
+    expect send("staff", "TOTALS 2026-10") == "OK 2 draft\n{acme_in_october}"
+    expect send("staff", "EVENT acmee e1")
+      == "OK 2026-10 {mistyped} withdrawn=2026-10 by=ann reason=typo"
+    expect send("staff", "CLOSE 2026-10") == "OK closed"
+    expect send("staff", "TOTALS 2026-10") == "OK 2 closed\n{acme_in_october}"
+  })
+}
+
+test "a retired customer's stray stop is still a suspect, and its start brings them back" {
+  with_server(() => {
+    retire_mistyped_name()
+    expect send("staff", "CLOSE 2026-10") == "OK closed"
+
+    stray = "STOP bolt b1 seats a 2026-11-03T09:00:00Z"
+    expect send("reporter", stray) == "OK recorded"
+    expect send("staff", "RETIRE bolt") == "OK retired"
+    expect send("staff", "TOTALS 2026-11") == "OK 2 draft\n{acme_in_november}"
+    expect send("staff", "SUSPECTS 2026-12-01T00:00:00Z") == "OK 1 suspects\nstray {stray}"
+
+    expect send("reporter", "START bolt b2 seats a 2026-11-02T09:00:00Z 5") == "OK recorded"
+    expect send("staff", "TOTALS 2026-11") == """
+      OK 4 draft
+      {acme_in_november}
+      usage bolt 2026-11 workers hours=0.0000 seconds=0
+      usage bolt 2026-11 seats peak=5
+      """
+
+    expect send("staff", "WITHDRAW bolt b2 test") == "OK withdrawn"
+    expect send("staff", "RETIRE bolt") == "OK retired"
+    expect send("staff", "TOTALS 2026-11") == "OK 2 draft\n{acme_in_november}"
+  })
+}
+
+test "a resource of size 0 keeps its customer in use until it stops by the server's clock" {
+  with_server(() => {
+    lines =
+      "START acme e1 seats a 2027-01-01T00:00:00Z 0\nSTOP acme e2 seats a 2027-01-07T00:00:00Z"
+    expect send("reporter", lines) == "OK recorded\nOK recorded"
+    expect send("staff", "RETIRE acme") == "ERR active"
+    set_clock("2027-01-07T00:00:00Z")
+    expect send("staff", "RETIRE acme") == "OK retired"
   })
 }

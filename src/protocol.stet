@@ -7,6 +7,7 @@ import ./rejection { Rejection }
 pub type Request =
   | report(Report)
   | withdraw(customer: Name, id: Name, reason: Name)
+  | retire(customer: Name)
   | close(YearMonth)
   | suspects(cutoff: Second)
   | query(Query)
@@ -25,6 +26,7 @@ pub fn parse(line: [u8]) -> Request {
     ["STOP", _, _, _, _, _] => :report(parse_report(words, :stop))
     ["WITHDRAW", customer, id, reason] =>
       :withdraw(parse_name(customer), parse_name(id), parse_name(reason))
+    ["RETIRE", customer] => :retire(parse_name(customer))
     ["CLOSE", month] => :close(parse_month(month))
     ["STATEMENT", customer, month] => :query(:statement(parse_name(customer), parse_month(month)))
     ["TOTALS", month] => :query(:totals(parse_month(month)))
@@ -37,7 +39,7 @@ pub fn parse(line: [u8]) -> Request {
 }
 
 fn is_command(word: Str) -> Bool {
-  word is "START" | "RESIZE" | "STOP" | "WITHDRAW" | "CLOSE"
+  word is "START" | "RESIZE" | "STOP" | "WITHDRAW" | "RETIRE" | "CLOSE"
     or word is "STATEMENT" | "TOTALS" | "EVENT" | "SUSPECTS" | "STATUS"
 }
 

@@ -15,6 +15,7 @@ test "a malformed line is told why" {
   expect parse("STOP acme {each("a,b", "a=b", "é", "x".repeat(129))} workers web {at}") fails :bad
   expect parse(each("SUSPECTS", "SUSPECTS acme {at}")) fails :args
   expect parse("SUSPECTS {each("2026-11", "2026-11-01T00:00:00.5Z")}") fails :bad
+  expect parse(each("RETIRE", "RETIRE acme now")) fails :args
   expect parse(each("WITHDRAW acme e1", "WITHDRAW acme e1 two words")) fails :args
   expect parse("WITHDRAW acme e1 {each("a=b", "x".repeat(129))}") fails :bad
 }

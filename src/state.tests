@@ -252,3 +252,16 @@ test "a withdrawal doesn't trust a review of another event, or from before anoth
   expect state.withdraw("acme", "e3", "ann", "x", second) is none
   expect state.is_retired("acme") and state.withdrawal("acme", "e3") is none
 }
+
+test "a review can't retire a customer once they've had another event or withdrawal" {
+  (line, is_own) = each(
+    ("START acme e3 seats ann 2026-10-15T00:00:00Z 1", true),
+    ("WITHDRAW acme e2 x", true),
+    ("START acme2 e3 seats ann 2026-10-15T00:00:00Z 1", false),
+  )
+  var state = state_after([start_web, stop_web, "CLOSE 2026-10"])
+  review = state.review("acme", none, helpers.now)
+  expect helpers.send(edit state, line).starts_with("OK")
+  expect (state.retire("acme", review) is none) == is_own
+  expect state.is_retired("acme") == not is_own
+}

@@ -61,6 +61,21 @@ pub fn State.is_retired(self, customer: Name) -> Bool {
   @customers.get(customer) is some(known) and known.is_retired()
 }
 
+pub type RetirementReceipt = retired | duplicate
+
+// Returns none if it needs an up-to-date review of the customer. Any review will do to refuse, or a
+// customer whose reports kept coming would never get an answer.
+pub fn State.retire(edit self, customer: Name, review: Review?) -> RetirementReceipt? {
+  known = @customers.get(customer) else fail Rejection.missing
+  if known.is_retired() { return :duplicate }
+
+  found = try review
+  if found.is_running or not found.is_billed { fail Rejection.active }
+  if found.subject != @subject(customer, none) { return none }
+  @customers.put(customer, known.retired(@books().open))
+  :retired
+}
+
 fn State.bring_back(edit self, customer: Name) {
   if @customers.get(customer) is some(known) and known.is_retired() {
     @customers.put(customer, known.brought_back(@books().open))

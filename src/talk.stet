@@ -74,13 +74,14 @@ fn send(edit connection: listener.Connection, reply: Str) {
 fn respond(edit connection: listener.Connection, caller: Caller, line: [u8]) -> Text {
   claim if caller.role is not :staff {
     withdraw never called
+      and retire never called
       and closing.close never called
       and queries.run never called
       and suspect_list.write never called
   }
 
   claim if caller.role is not :reporter { record never called }
-  claim never uses saved_state.Database.change except [record, withdraw, closing.close]
+  claim never uses saved_state.Database.change except [record, withdraw, retire, closing.close]
 
   // A withdrawal is made in the caller's own name.
   claim before withdraw(_, _, staff, _) { staff == caller.name }
@@ -91,6 +92,7 @@ fn respond(edit connection: listener.Connection, caller: Caller, line: [u8]) -> 
   match request {
     :report(report) => record([report] + take_waiting_reports(edit connection))
     :withdraw(customer, id, reason) => withdraw(customer, id, caller.name, reason)
+    :retire(customer) => retire(customer)
     :close(month) => {
       closing.close(month)
       "OK closed\n"
@@ -142,6 +144,15 @@ fn withdraw(customer: Name, id: Name, staff: Str, reason: Name) -> Text {
       rules.no_caller(),
       (state, _) => state.withdraw(customer, id, staff, reason, review),
     ),
+  )
+  "OK {receipt.name}\n"
+}
+
+fn retire(customer: Name) -> Text {
+  receipt = with_review(
+    customer,
+    none,
+    review => database.change(rules.no_caller(), (state, _) => state.retire(customer, review)),
   )
   "OK {receipt.name}\n"
 }
