@@ -56,8 +56,15 @@ data Fact {
 // What the books are doing when an event is delivered.
 type Phase = open(Month) | closing(Month)
 
-// An event is sent once or twice, and staff may try twice to withdraw it.
-data Delivery { fact: Fact, first: Phase, again: Phase?, withdrawn: (Phase, Phase)? }
+// An event is sent once or twice, and staff may try twice to withdraw it. They try to retire its
+// customer in each phase of `retired`.
+data Delivery {
+  fact: Fact,
+  first: Phase,
+  again: Phase?,
+  withdrawn: (Phase, Phase)?,
+  retired: List<Phase>,
+}
 
 fn request(id: Int, fact: Fact) -> Text {
   subject = "{fact.customer.name} e{id} {fact.kind.name} {fact.resource.name} {fact.at.text}"
@@ -146,8 +153,14 @@ fn expect_billed(charges: [Str], kind: Kind, quantity: Int) {
   }
 }
 
-// The positions of the deliveries that have arrived, in that order, and of those withdrawn.
-data History { arrived: Set<Int> = Set(), withdrawn: Set<Int> = Set() }
+// The positions of the deliveries that have arrived, in that order, of those withdrawn, and of
+// those that counted when the last close began.
+data History {
+  arrived: Set<Int> = Set(),
+  withdrawn: Set<Int> = Set(),
+  counted: List<Int> = [],
+  retired: Set<Customer> = Set(),
+}
 
 fn History.standing(self) -> List<Int> {
   @arrived.keys().filter(position => not @withdrawn.has(position))
@@ -157,11 +170,74 @@ fn id_at(deliveries: [Delivery], position: Int) -> Int {
   deliveries[..position].count(other => other.fact.customer == deliveries[position].fact.customer)
 }
 
-// Sends a phase's reports and withdrawals. They go from last to first, so that they don't arrive in
-// order of id.
+fn facts_of(deliveries: [Delivery], positions: [Int], customer: Customer) -> List<Fact> {
+  positions.map(position => deliveries[position].fact).filter(fact => fact.customer == customer)
+}
+
+// Whether a customer has usage in the open month or later, or an earlier month has changed.
+fn has_unbilled(
+  deliveries: [Delivery],
+  history: History,
+  customer: Customer,
+  phase: Phase,
+) -> Bool {
+  opened_at = match phase {
+    :open(month) => month.from
+    :closing(month) => month.until
+  }
+
+  now = facts_of(deliveries, history.standing(), customer)
+  was = facts_of(deliveries, history.counted, customer)
+  has_usage = now.any(fact => {
+    own = now.filter(other => other.kind == fact.kind and other.resource == fact.resource)
+    Instant.all[Int(opened_at)..].any(instant => units_from(own, instant) > 0)
+  })
+
+  has_adjustment = Month.all.any(month => {
+    month.until.second <= opened_at.second
+      and Kind.all.any(
+        kind => timely_quantity(now, kind, month) != timely_quantity(was, kind, month)
+      )
+  })
+
+  has_usage or has_adjustment
+}
+
+// Whether a resource of any size is left running. `facts` are all one customer's.
+fn has_unstopped(facts: [Fact]) -> Bool {
+  facts.any(fact => {
+    own = facts.filter(other => other.kind == fact.kind and other.resource == fact.resource)
+    units_from(own.map(other => Fact { ..other, units: 1 }), :just_january) > 0
+  })
+}
+
+fn retire(
+  edit state: State,
+  deliveries: [Delivery],
+  customer: Customer,
+  phase: Phase,
+  edit history: History,
+) {
+  expected = if facts_of(deliveries, history.arrived.keys(), customer).is_empty() {
+    "ERR missing"
+  } else if history.retired.has(customer) {
+    "OK duplicate"
+  } else if has_unstopped(facts_of(deliveries, history.standing(), customer))
+      or has_unbilled(deliveries, history, customer, phase) {
+    "ERR active"
+  } else {
+    history.retired.add(customer)
+    "OK retired"
+  }
+
+  expect send(edit state, "RETIRE {customer.name}") == expected
+}
+
+// Sends a phase's reports, withdrawals and retirements. They go from last to first, so that they
+// don't arrive in order of id.
 fn deliver(edit state: State, deliveries: [Delivery], phase: Phase, edit history: History) {
   for position, delivery in reverse deliveries {
-    id = id_at(deliveries, position)
+    (id, customer) = (id_at(deliveries, position), delivery.fact.customer)
     if delivery.first == phase { report(edit state, deliveries, position, edit history) }
     for when in [delivery.withdrawn?.0, delivery.withdrawn?.1] {
       if when != phase { continue }
@@ -173,7 +249,14 @@ fn deliver(edit state: State, deliveries: [Delivery], phase: Phase, edit history
         "OK duplicate"
       }
 
-      expect send(edit state, "WITHDRAW {delivery.fact.customer.name} e{id} x") == expected
+      expect send(edit state, "WITHDRAW {customer.name} e{id} x") == expected
+      if has_unbilled(deliveries, history, customer, phase) {
+        history.retired.swap_remove(customer)
+      }
+    }
+
+    if delivery.retired.has(phase) {
+      retire(edit state, deliveries, customer, phase, edit history)
     }
 
     if delivery.again == phase { report(edit state, deliveries, position, edit history) }
@@ -181,7 +264,12 @@ fn deliver(edit state: State, deliveries: [Delivery], phase: Phase, edit history
 }
 
 fn report(edit state: State, deliveries: [Delivery], position: Int, edit history: History) {
-  expected = if history.arrived.add(position) { "OK recorded" } else { "OK duplicate" }
+  is_new = history.arrived.add(position)
+  if is_new {
+    history.retired.swap_remove(deliveries[position].fact.customer)
+  }
+
+  expected = if is_new { "OK recorded" } else { "OK duplicate" }
   expect send(edit state, request(id_at(deliveries, position), deliveries[position].fact))
     == expected
 }
@@ -209,14 +297,16 @@ fn read_month(edit state: State, month: Month) -> List<Text> {
 }
 
 fn expect_timely_billing(deliveries: [Delivery]) {
-  var state = state_after([]), history = History {}, counted = List<Int>()
+  var state = state_after([]), history = History {}
   var seen = List<List<Text>>(), billed = List<Text>()
   for month in Month.all {
     deliver(edit state, deliveries, :open(month), edit history)
-    gone = counted.filter(position => history.withdrawn.has(position))
-    counted = history.standing()
-    customers = history.arrived.map(position => deliveries[position].fact.customer)
-    facts = counted.map(position => deliveries[position].fact)
+    gone = history.counted.filter(position => history.withdrawn.has(position))
+    history.counted = history.standing()
+    customers = history.arrived
+      .map(position => deliveries[position].fact.customer)
+      .filter(customer => not history.retired.has(customer))
+    facts = history.counted.map(position => deliveries[position].fact)
     drafts = read_month(edit state, month)
 
     // What arrives once the close has begun is left for the next month.
@@ -262,7 +352,7 @@ test "statements and adjustments add up to what timely delivery would have produ
 }
 
 fn delivered_in(month: Month, fact: Fact) -> Delivery {
-  Delivery { fact, first: :open(month), again: none, withdrawn: none }
+  Delivery { fact, first: :open(month), again: none, withdrawn: none, retired: [] }
 }
 
 // Generated events seldom meet, so this tries every pair of instants. The stop comes late.
@@ -307,5 +397,30 @@ test "so they do when any event of a life arrives, and is withdrawn, in any two 
   wrong.first = each(phases)
   wrong.withdrawn = (each(phases), :closing(:december))
   wrong.again = :open(:december)
+  expect_timely_billing(deliveries)
+}
+
+test "so they do when staff retire the customer whenever they can" {
+  start = Fact {
+    customer: :acme,
+    kind: each(Kind.all),
+    resource: :red,
+    at: :just_october,
+    verb: :start,
+    units: each(0, 1),
+  }
+
+  // The third changes nothing, unless the second is withdrawn.
+  var deliveries = [
+    start,
+    Fact { ..start, at: :mid_october, verb: :stop },
+    Fact { ..start, at: :november_second, verb: each(Verb.stop, Verb.resize) },
+    Fact { ..start, customer: :acme2 },
+  ].map(fact => delivered_in(:october, fact))
+  deliveries[0].retired = phases
+
+  edit wrong = deliveries[each(0..3)]
+  wrong.first = each(phases)
+  wrong.withdrawn = (each(phases), :closing(:december))
   expect_timely_billing(deliveries)
 }
