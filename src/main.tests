@@ -640,3 +640,79 @@ test "a resource of size 0 keeps its customer in use until it stops by the serve
     expect send("staff", "RETIRE acme") == "OK retired"
   })
 }
+
+const stray_stop = "STOP bolt b1 seats a 2026-10-03T09:00:00Z"
+
+test "whatever fails, an acknowledged retirement is kept" {
+  with_server(() => {
+    expect send("reporter", stray_stop) == "OK recorded"
+    reply = simulate(() => send("staff", "RETIRE bolt"))
+    again = send("staff", "RETIRE bolt")
+    expect again == "OK duplicate" or (again == "OK retired" and reply != "OK retired")
+
+    power_loss()
+    start([])
+    expect send("staff", "TOTALS 2026-10") == "OK 0 draft"
+  })
+}
+
+test "neither a retirement nor its repeat is acknowledged until it's on the disk" {
+  with_server(() => {
+    expect send("reporter", stray_stop) == "OK recorded"
+    set_disk_fault(:slow(2s))
+    expect write_bytes("first", "{sign_in("staff")}RETIRE bolt\n", 100ms).bytes() == "OK staff\n"
+    expect send("bob", "RETIRE bolt") == "OK duplicate"
+
+    power_loss()
+    set_disk_fault(:ok)
+    start([])
+    expect send("staff", "TOTALS 2026-10") == "OK 0 draft"
+  })
+}
+
+test "a report that races a retirement and a close is billed" {
+  with_server(() => {
+    expect send("reporter", stop_web) == "OK recorded"
+    requests = [("staff 1", "RETIRE acme"), ("reporter", start_web), ("staff 2", "CLOSE 2026-10")]
+    replies = simulate(only: [], () => tasks.map(requests, ((name, line)) => send(name, line)))
+    expect replies[0] is "OK retired" | "ERR active"
+    expect replies[1..] == ["OK recorded", "OK closed"]
+
+    charges = worker_charges("acme", "2026-10") + worker_charges("acme", "2026-11")
+    nothing = "usage acme 2026-10 workers hours=0.0000 seconds=0"
+    late = "adjustment acme 2026-10 workers hours=2.0000 seconds=7200 was=0 now=7200"
+    if send("staff", "EVENT acme e1") == "OK 2026-10 {start_web}" {
+      expect charges == [usage_until_stop]
+    } else {
+      expect charges == [nothing, late] or (charges == [late] and replies[0] == "OK retired")
+    }
+  })
+}
+
+test "a withdrawal that races two retirements is credited" {
+  with_server(() => {
+    report_wrong_size()
+    expect send("staff", "CLOSE 2026-10") == "OK closed"
+    requests = [("bob 1", "RETIRE acme"), ("staff", withdraw_resize), ("bob 2", "RETIRE acme")]
+    replies = simulate(only: [], () => tasks.map(requests, ((name, line)) => send(name, line)))
+    expect replies[1] == "OK withdrawn"
+    expect [replies[0], replies[2]].sorted().join(", ") is "ERR active, ERR active"
+      | "ERR active, OK retired" | "OK duplicate, OK retired"
+
+    power_loss()
+    start([])
+    expect send("staff", "STATEMENT acme 2026-11") == corrected_november
+  })
+}
+
+test "a report with nothing to bill doesn't get a retirement that it races refused" {
+  with_server(() => {
+    expect send("reporter", stray_stop) == "OK recorded"
+    requests: List<(Text, Text)> = [
+      ("staff", "RETIRE bolt"),
+      ("reporter", stray_stop.replace("b1", "b2")),
+    ]
+    replies = simulate(only: [], () => tasks.map(requests, ((name, line)) => send(name, line)))
+    expect replies == ["OK retired", "OK recorded"]
+  })
+}

@@ -3,7 +3,7 @@
 
 Half of the events belong to one customer, and the rest are spread over many. Four systems stream
 them in a random order, and a tenth of them only arrive after January has been closed. Then
-staff withdraw some starts, and find their stops among the suspects.
+staff withdraw some starts, and find their stops among the suspects. Last, they retire everyone.
 """
 import collections
 import os
@@ -163,6 +163,33 @@ def expect_reports_during(request, line):
     assert longest < took / 2
 
 
+def retire_everyone(line):
+    """Every life has ended and been billed by now."""
+    customers = sorted({row.split()[1] for row in ask("TOTALS 2025-04")})
+    february, suspects = ask("TOTALS 2025-02"), ask(SUSPECTS)
+
+    # This start arrives while the big customer is being reviewed, and mustn't be overlooked.
+    with ThreadPoolExecutor(1) as staff:
+        retiring = staff.submit(stream, ["RETIRE big\n"], "staff")
+        time.sleep(0.02)
+        assert stream(["START big new seats new 2025-04-01T00:00:00Z 7\n"]) == {"OK recorded\n": 1}
+        assert retiring.result() in [{"ERR active\n": 1}, {"OK retired\n": 1}]
+    assert "usage big 2025-04 seats peak=7\n" in ask("STATEMENT big 2025-04")
+    ask("WITHDRAW big new test")
+
+    expect_reports_during("RETIRE big", line)
+    began = time.time()
+    replies = stream([f"RETIRE {customer}\n" for customer in customers], "staff")
+    assert replies == {"OK retired\n": len(customers) - 1, "OK duplicate\n": 1}, replies
+    print(f"{len(customers)} retirements in {time.time() - began:.1f} s")
+    assert ask("TOTALS 2025-04") == []
+    assert (ask("TOTALS 2025-02"), ask(SUSPECTS)) == (february, suspects)
+
+    # Without this stop a resource runs on, so its customer is back.
+    expect_reports_during("WITHDRAW big z1 wrong", line)
+    assert {row.split()[1] for row in ask("TOTALS 2025-04")} == {"big"}
+
+
 def main():
     rng = random.Random(1)
     lives = make_lives(rng)
@@ -198,6 +225,7 @@ def main():
         for request in ["TOTALS 2025-03", "STATEMENT big 2025-03", SUSPECTS, "CLOSE 2025-03"]:
             expect_reports_during(request, timely[0])
 
+        retire_everyone(timely[0])
         send_backlog()
 
         server.terminate()
