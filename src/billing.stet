@@ -95,9 +95,35 @@ pub fn is_billed_in_full(
   first: YearMonth,
   open: YearMonth,
 ) -> Bool {
+  claim result == leaves_nothing(spans, meter, earlier, first, open)
+
+  // Then no month is left with anything to bill, however far ahead it is.
+  claim every month: YearMonth {
+    if result and first <= month {
+      used(spans, month, meter) == if month <= open { total(earlier, month, meter) } else { 0 }
+    }
+  }
+
   opened_at = calendar.period_of(open).from
   spans.all(span => span.units == 0 or span.until <= opened_at)
     and charges(spans, meter, earlier, first, open).all(charge => charge.now == charge.was)
+}
+
+// Every month so far has been billed what the spans measure, and no unit is in use from `open` on.
+pub spec fn leaves_nothing(
+  spans: List<Span>,
+  meter: Meter,
+  earlier: [Charge],
+  first: YearMonth,
+  open: YearMonth,
+) -> Bool {
+  is_settled = every month: YearMonth {
+    if first <= month <= open { total(earlier, month, meter) == used(spans, month, meter) }
+  }
+
+  is_settled and every span in spans {
+    span.units == 0 or span.until <= calendar.period_of(open).from
+  }
 }
 
 // Returns what the spans measure in a month.

@@ -25,11 +25,21 @@ pub fn Customer.retired(self, open: YearMonth) -> Customer {
 
 // Returns the customer as back from the open month on. The months that they missed stay missed.
 pub fn Customer.brought_back(self, open: YearMonth) -> Customer {
-  claim every month: YearMonth {
-    if month < open { result.has_statement(month) == @has_statement(month) }
-  }
+  claim if @is_retired() { result.is_return_of(self, open) }
 
   var back = Customer { ..self, retired_from: none }
   if @retired_from is some(from) and from < open { back.gaps.push(Gap { from, until: open }) }
   back
+}
+
+// Whether `was` is retired, and this is the same customer once they're back from the open month.
+pub fn Customer.is_return_of(self, was: Customer, open: YearMonth) -> Bool {
+  claim every month: YearMonth {
+    if result and month < open { @has_statement(month) == was.has_statement(month) }
+  }
+
+  from = was.retired_from else return false
+  if @since != was.since or @is_retired() { return false }
+  if from >= open { return @gaps == was.gaps }
+  @gaps.last() == Gap { from, until: open } and @gaps[..@gaps.size - 1] == was.gaps
 }

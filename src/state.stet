@@ -89,7 +89,7 @@ pub fn State.record(edit self, report: Report) -> Receipt {
   claim if result is :recorded { @events.row(id)?.open_month == @saved_books?.open }
 
   // It brings its customer back if they were retired, and nobody else.
-  claim if result is :recorded { not @is_retired(report.customer) }
+  claim adds_to_open_month(old self, self)
   claim @customers.differs_only_at(old @customers, report.customer)
 
   key = (report.customer, report.id)
@@ -123,6 +123,7 @@ pub fn State.record_all(edit self, reports: [Report]) -> List<Receipt> {
   var receipts = List<Receipt>()
   for done, report in reports {
     invariant receipts.size == done
+    invariant adds_to_open_month(old self, self)
     invariant every index in 0..done {
       @events.row((reports[index].customer, reports[index].id)) is some(arrival)
         and (receipts[index] is not :conflict) == (arrival.event == reports[index].event)
@@ -155,11 +156,11 @@ spec fn adds_to_open_month(before: State, after: State) -> Bool {
   }
 
   customers_do = every name: Name {
-    after.customers.row(name) == before.customers.row(name)
-      or (before.customers.row(name) is none and after.customers.row(name)?.since == open)
-      or (before.customers.row(name) is some(was)
-        and open is some(month)
-        and after.customers.row(name) == was.brought_back(month))
+    match (before.customers.row(name), after.customers.row(name)) {
+      (was, none) => was is none
+      (none, some(now)) => now.since == open and not now.is_retired() and now.gaps.is_empty()
+      (some(was), some(now)) => now == was or (open is some(month) and now.is_return_of(was, month))
+    }
   }
 
   events_do and customers_do
@@ -182,6 +183,7 @@ pub fn State.withdraw(
   review: Review? = none,
 ) -> WithdrawalReceipt? {
   spec was_retired = (old self).is_retired(customer)
+  spec is_fresh = review is some(given) and (old self).is_current(given.subject, customer, id)
 
   // Any event can be withdrawn, once. A repeat or a refusal changes nothing.
   claim fails == ((old @events).row((customer, id)) is none)
@@ -189,7 +191,7 @@ pub fn State.withdraw(
     (result == :duplicate) == ((old @withdrawals).row((customer, id)) is not none)
   }
 
-  claim if succeeds and result is none { was_retired }
+  claim if succeeds and result != :duplicate { (result is none) == (was_retired and not is_fresh) }
   claim if fails or result != :withdrawn { identical(self, old self) }
 
   // It's saved with who asked, why, and the month that's open.
@@ -231,7 +233,9 @@ pub fn State.withdrawal(self, customer: Name, id: Name) -> Withdrawal? {
 // ## Statements
 
 spec fn State.is_listed(self, customer: Name, month: YearMonth) -> Bool {
-  @customers.row(customer) is some(known) and known.has_statement(month)
+  known = @customers.row(customer) else return false
+  if known.retired_from is some(from) and month >= from { return false }
+  known.since <= month and every gap in known.gaps { month < gap.from or month >= gap.until }
 }
 
 pub fn State.has_statement(self, customer: Name, month: YearMonth) -> Bool {
@@ -241,7 +245,15 @@ pub fn State.has_statement(self, customer: Name, month: YearMonth) -> Bool {
 }
 
 // Returns every customer in order of name, including those who are retired.
-pub fn State.all_customers(self) -> List<Name> { @customers.all().keys() }
+pub fn State.all_customers(self) -> List<Name> {
+  claim every customer: Name {
+    result.has(customer) == (@customers.row(customer) is not none)
+  }
+
+  claim result.all_distinct(customer => customer)
+
+  @customers.all().keys()
+}
 
 // Returns the customers who have a statement for a month, in order of name.
 pub fn State.customers_in(self, month: YearMonth) -> List<Name> {

@@ -21,6 +21,11 @@ data Subject {
 }
 
 fn State.subject(self, customer: Name, without: Name?) -> Subject {
+  claim @is_current(result, customer, without)
+  claim every other: Subject {
+    if @is_current(other, customer, without) { other == result }
+  }
+
   Subject {
     customer,
     without,
@@ -30,7 +35,27 @@ fn State.subject(self, customer: Name, without: Name?) -> Subject {
   }
 }
 
+spec fn State.is_current(self, subject: Subject, customer: Name, without: Name?) -> Bool {
+  subject.customer == customer
+    and subject.without == without
+    and subject.open == @saved_books?.open
+    and subject.event_count == @events.count_in(:under(customer))
+    and subject.withdrawal_count == @withdrawals.count_in(:under(customer))
+}
+
 pub fn State.review(self, customer: Name, without: Name?, now: Second) -> Review {
+  claim @is_current(result.subject, customer, without)
+
+  // It's judged on all of the customer's other events that stand, and all of their fixed charges.
+  claim any standing: List<Report> {
+    any fixed: List<Charge> {
+      @saved_books is some(saved)
+        and @are_events_of(customer, saved.open, standing)
+        and @are_fixed_charges(customer, fixed)
+        and result.describes(standing.filter(report => report.id != without), fixed, saved, now)
+    }
+  }
+
   books = @books()
   charged = @fixed_charges(customer)
   var reports = @standing_reports(customer)
@@ -48,13 +73,46 @@ pub fn State.review(self, customer: Name, without: Name?, now: Second) -> Review
   Review { subject: @subject(customer, without), is_running, is_billed }
 }
 
+spec fn Review.describes(
+  self,
+  reports: [Report],
+  fixed: [Charge],
+  books: Books,
+  now: Second,
+) -> Bool {
+  is_running = any meter: Meter {
+    any span in lifetimes.spans(reports, meter, calendar.end_of_time) { span.until > now }
+  }
+
+  is_billed = every meter: Meter {
+    spans = lifetimes.spans(reports, meter, calendar.end_of_time)
+    billing.leaves_nothing(spans, meter, fixed, books.first, books.open)
+  }
+
+  @is_running == is_running and @is_billed == is_billed
+}
+
 // Returns the charges on a customer's statements before the open month's. A month that's being
 // closed may not have saved its own yet, but they can no longer change.
 fn State.fixed_charges(self, customer: Name) -> List<Charge> {
+  claim @are_fixed_charges(customer, result)
+
   month = @books().unclosed
   saved = @earlier_charges(customer, month)
   if not (@is_being_closed(month) and @has_statement(customer, month)) { return saved }
   saved + @draw_up(customer, month, calendar.period_of(month).until).charges
+}
+
+spec fn State.are_fixed_charges(self, customer: Name, charges: [Charge]) -> Bool {
+  month = @saved_books?.unclosed else return false
+  saved = @charges_before(customer, month)
+  if not (@is_being_closed(month) and @is_listed(customer, month)) {
+    return is_permutation(charges, saved)
+  }
+
+  saved.size <= charges.size
+    and is_permutation(charges[..saved.size], saved)
+    and @is_settled_by(charges[saved.size..], customer, month, calendar.period_of(month).until)
 }
 
 pub fn State.is_retired(self, customer: Name) -> Bool {
@@ -66,6 +124,29 @@ pub type RetirementReceipt = retired | duplicate
 // Returns none if it needs an up-to-date review of the customer. Any review will do to refuse, or a
 // customer whose reports kept coming would never get an answer.
 pub fn State.retire(edit self, customer: Name, review: Review?) -> RetirementReceipt? {
+  spec was = (old @customers).row(customer)
+  spec is_in_use = review is some(given) and (given.is_running or not given.is_billed)
+  spec is_fresh = review is some(given) and (old self).is_current(given.subject, customer, none)
+
+  claim match was {
+    none => fails Rejection.missing
+    some(listed) if listed.is_retired() => succeeds and result == :duplicate
+    some(_) if is_in_use => fails Rejection.active
+    some(_) => succeeds and if is_fresh { result == :retired } else { result is none }
+  }
+
+  // They keep their statements up to the open month, and have none from then on.
+  claim if succeeds and result == :retired {
+    @is_retired(customer) and @saved_books is some(books) and every month: YearMonth {
+      @is_listed(customer, month) == (month < books.open and (old self).is_listed(customer, month))
+    }
+  }
+
+  // Nothing else changes, for them or for anyone.
+  claim if fails or result != :retired { identical(self, old self) }
+  claim @customers.differs_only_at(old @customers, customer)
+  claim identical(self, State { ..old self, customers: @customers })
+
   known = @customers.get(customer) else fail Rejection.missing
   if known.is_retired() { return :duplicate }
 

@@ -14,14 +14,15 @@ pub State is saved_state.Stored {
     })
 
     kept_events_are_current = tx.keeps_rule(
-      "a new event counts from the open month, for a customer who is listed and not retired",
+      "a new event counts from the open month, for a listed customer who isn't retired",
       events_are_current,
     )
     proved require kept_events_are_current
 
     customers_stay = after.customers.all_changes(before.customers, (_, old_row, new_row) => {
       was = old_row else return true
-      open is some(month) and (new_row == was.retired(month) or new_row == was.brought_back(month))
+      now = new_row else return false
+      open is some(month) and (now == was.retired(month) or now.is_return_of(was, month))
     })
 
     kept_customers_stay = tx.keeps_rule(
@@ -104,6 +105,7 @@ pub State is saved_state.Stored {
     // These say what the rules are for. They never run.
     if not tx.skips_proof {
       proved require keeps_the_past(before, after)
+      proved require if before.is_valid() { after.lists_all_but_retired() }
       proved require if before.is_valid() and closes_when_saved { after.is_valid() }
     }
   }
@@ -132,7 +134,9 @@ spec fn keeps_the_past(before: State, after: State) -> Bool {
 spec fn State.is_valid(self) -> Bool {
   customers_are_known = every name: Name {
     if @customers.row(name) is some(customer) {
-      @saved_books is some(books) and books.first <= customer.since <= books.open
+      @saved_books is some(books)
+        and books.first <= customer.since <= books.open
+        and every gap in customer.gaps { gap.until <= books.open }
     }
   }
 
@@ -147,6 +151,16 @@ spec fn State.is_valid(self) -> Bool {
   }
 
   customers_are_known and events_are_billed and @summaries_are_whole() and closed_months_are_saved
+}
+
+// A customer who isn't retired has a statement in the open month, and in every later one.
+spec fn State.lists_all_but_retired(self) -> Bool {
+  books = @saved_books else return true
+  every key: (Name, YearMonth) {
+    if @customers.row(key.0)?.is_retired() == false and key.1 >= books.open {
+      @is_listed(key.0, key.1)
+    }
+  }
 }
 
 spec fn State.summaries_are_whole(self) -> Bool {
