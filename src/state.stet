@@ -123,7 +123,7 @@ pub fn State.record_all(edit self, reports: [Report]) -> List<Receipt> {
   var receipts = List<Receipt>()
   for done, report in reports {
     invariant receipts.size == done
-    invariant adds_to_open_month(old self, self)
+    invariant adds_to_open_month(old self, self)  // A batch brings a customer back at most once.
     invariant every index in 0..done {
       @events.row((reports[index].customer, reports[index].id)) is some(arrival)
         and (receipts[index] is not :conflict) == (arrival.event == reports[index].event)

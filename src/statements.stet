@@ -41,6 +41,7 @@ pub fn draw_up(basis: Basis) -> Statement {
       Int(charge.meter) < done and basis.since <= charge.month <= basis.month
     }
 
+    // The meters that are done are settled.
     invariant every other: Meter {
       if Int(other) < done { settles(basis, charges, other) }
     }
