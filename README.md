@@ -1,5 +1,5 @@
 # Monthly Usage Meter
-A TCP server that turns start, resize and stop reports into monthly statements: worker-hours, and the most seats in use at once. Reports may come twice, late or out of order. A closed statement never changes, and later evidence appears as an adjustment in the open month. Staff can list the reports that look wrong, and withdraw them.
+A TCP server that turns start, resize and stop reports into monthly statements: worker-hours, and the most seats in use at once. Reports may come twice, late or out of order. A closed statement never changes, and later evidence appears as an adjustment in the open month. Staff can list the reports that look wrong, withdraw them, and retire customers who are no longer in use.
 
 ## Running it
     stet build
@@ -46,6 +46,7 @@ A request is one line of words, of up to 1,024 bytes. A client may send up to 25
 | `TOTALS month` | The same, with every customer's quantities and no traces |
 | `EVENT customer id` | `OK`, the month that was open when the event arrived, and its report. If it's withdrawn, then also `withdrawn=month by=name reason=reason`, with the month that was open at the withdrawal and the name on that member of staff's token |
 | `WITHDRAW customer id reason` | `OK withdrawn`, once that's on disk. `OK duplicate` if it was already, and nothing changes. `ERR missing` if there's no such event |
+| `RETIRE customer` | `OK retired`, once that's on disk. `OK duplicate` if they were already. `ERR missing` if no event of theirs was ever recorded. `ERR active` if they're still in use |
 | `SUSPECTS time` | `OK n suspects`, and n lines, each a kind and a report |
 | `STATUS` | `OK first=month open=month`, and `closing=month` if a close isn't finished |
 
@@ -77,7 +78,14 @@ Each meter has an `adjustment` line for every closed month that has turned out d
 
 `WITHDRAW` takes an event back for good. From the open month on, quantities are worked out as if it had never been sent, and earlier months are corrected by adjustments. Its id stays taken, so send a corrected report under a new one.
 
-Data from before these commands opens as it is. Once this release has saved an event or a withdrawal, the earlier one won't open it again.
+### Retiring a customer
+`RETIRE` takes a customer off the books from the open month on: `TOTALS` leaves them out, and `STATEMENT` gets `ERR missing`. Months that are closed, or have begun to close, stay as they were. `EVENT`, `WITHDRAW` and `SUSPECTS` still answer for them.
+
+A customer is still in use while any resource of theirs is running or is yet to run, or while they have usage or an adjustment left to bill. So for a mistyped name, withdraw its reports first, and if any were billed, close the month that has the credit. For a customer who has left, close their last month first.
+
+A new report brings a customer back from the open month on, and so does a withdrawal that leaves something to charge or credit. They get no statements for the months that closed without them.
+
+Data from earlier releases opens as it is. Once this release has saved to it, an earlier one may refuse it, so keep a backup if you might go back.
 
 ## What's proved
 Of a statement's quantities:
@@ -90,27 +98,30 @@ Of a statement's quantities:
 - Each charge goes from what had been billed to what's now measured, and a statement charges a month and meter at most once.
 
 Of every change to the stored data, including any that's added later. These are also checked on every write:
-- No change alters or removes a saved event, withdrawal or customer, touches a closed month's saved statements, or reopens a month.
-- A new event, withdrawal or customer counts from the open month. A new event's customer is on the list, and a new withdrawal's event is saved. So once a month has begun to close, its events, withdrawals and customers are fixed.
+- No change alters or removes a saved event or withdrawal, removes a customer, touches a closed month's saved statements, or reopens a month.
+- A new event, withdrawal, customer, retirement or return counts from the open month. A new event's customer is on the list and isn't left retired, and a new withdrawal's event is saved. So once a month has begun to close, its events, withdrawals and customers are fixed.
 - A statement is only saved while its month is being closed, and no part of one is removed.
 
 And of the server:
 - An event is recorded just when its id is new, and a repeat changes nothing. Each report in a batch gets its own receipt, and no event is saved that wasn't in the batch.
-- A withdrawal is saved just when its event exists and has none yet, with the name and the reason that were given. A repeat changes nothing.
+- A withdrawal is saved just when its event exists and has none yet, with the name and the reason that were given. A retired customer's also needs an up-to-date review (below). A repeat changes nothing.
+- A customer's *review* is of all their events that stand, less one that's being withdrawn, and all their charges before the open month, including an unfinished close's. It finds something running just if a span ends after the time given. It finds nothing to bill just if every month has been billed what the spans measure, and they have no worker or seat in use from the open month on.
+- A customer is retired just when an up-to-date review found nothing running and nothing to bill. They then have no statement from the open month on, and nothing else changes, for them or for anyone. A withdrawal brings them back just if its review found something to bill. Up to date means that the open month, and the customer's counts of events and withdrawals, are the same.
 - The events that are gathered to find a customer's suspects are all of theirs that count in the open month, once each.
 - A month begins to close only when those before it are closed, and it's over by the time given. It isn't refused then, at least before the year 9999.
 - A month's list of customers has each of those with a statement in it, once. When a close asks for a customer's statement, it's given none only if that's saved already. A closed statement's text is its saved pages, in order.
-- A connection gets a role only if the server library accepted a token from that role's list, and keeps that role and that token's name. A reporter can't withdraw, close or read, staff can't report, and a client that hasn't signed in can't reach the store.
+- A connection gets a role only if the server library accepted a token from that role's list, and keeps that role and that token's name. A reporter can't withdraw, retire, close or read, staff can't report, and a client that hasn't signed in can't reach the store.
 
 The proofs take the store's word for what its tables hold, and are about the calls that return.
 
 ## What's checked as it runs
-A month is marked closed only if every one of its customers has a summary saved, and a summary is saved only if all of its pages are. A change that fails either check saves nothing. Given those checks, it's proved that a closed month has a whole statement for every customer whose events count in it. That proof starts from an empty store, and doesn't look at data that an earlier release saved.
+A month is marked closed only if every one of its customers has a summary saved, and a summary is saved only if all of its pages are. A change that fails either check saves nothing. Given those checks, it's proved that a closed month has a whole statement for every customer whose events count in it, unless they were retired for that month, and that a customer who isn't retired is listed from the open month on. Those proofs start from an empty store, and don't look at data that an earlier release saved.
 
 ## What's only tested
-- **That spans follow the other rules in NOTES.md,** including that a started resource has any, their sizes, and where they end. It's proved that only a start or a stop changes whether a resource runs within one second, but not how those seconds are joined up. Spans are compared with a slow model of timely delivery, which has two customers, parts of hours, the seconds around each month's end, and events and withdrawals that come during a close. Another test shows that a resource's spans don't overlap, and that later events leave earlier spans alone.
+- **That spans follow the other rules in NOTES.md,** including that a started resource has any, their sizes, and where they end. It's proved that only a start or a stop changes whether a resource runs within one second, but not how those seconds are joined up. Spans are compared with a slow model of timely delivery, which has two customers, parts of hours, the seconds around each month's end, and events, withdrawals and retirements that come during a close. Another test shows that a resource's spans don't overlap, and that later events leave earlier spans alone.
 - **That a statement's text, its traces and `TOTALS` agree with its charges.** The model checks those too. Which `withdrawn` lines an adjustment has, and their order, are only tested.
 - **Which events are suspects, their kinds and their order.** Those are compared with a slow model, on generated events and on every four events of one resource in three seconds. Another test shows that a resource is `unstopped` just if it would be billed forever.
+- **That no charge or credit is lost across a retirement.** A review and the change that acts on it are separate steps, so it's only tested that equal counts mean nothing came between them. So is that a review's spans, which run to the end of time, measure what later statements' would. The model checks each reply to `RETIRE`, who has each month's statements, and that they still add up.
 - **That a close saves what it drew up, under the right customer, and finishes.** It reads and saves in many steps, and the proofs see one at a time.
 - The months' dates, parsing, that replies match their receipts, that a withdrawal's name and reason get from its request to the store, that the time given is the server's, that a wrong token is refused, races, and surviving crashes and power failures.
 
@@ -119,7 +130,9 @@ A draft or a close reads each customer's whole history, one customer in memory a
 
 `SUSPECTS` also reads one customer at a time while reports keep being accepted, and takes up to twice as long as a draft of the totals. Its reply is sent as it's made: three million suspects among 20,000 customers, 460 MB of lines, took 8 s and 60 MB.
 
-Nothing is ever deleted, so the largest customer's history has to fit in memory, once for each draft, close or `SUSPECTS` that's running. Three million events in one customer took 2 GB. If it doesn't fit, that connection is reset. A close then stays unfinished, with no drafts for anyone, until it's repeated on a server with more memory. Reports are still accepted.
+`RETIRE` reads the customer's whole history too, and so does a `WITHDRAW` for a retired customer. Reports keep being accepted, and if one of that customer's own arrives meanwhile, it's read again. With three million events in one customer, either took 3 to 6 s and under 1 GB, and a report waited 0.15 s at most. One connection retired 20,000 small customers in 12 s.
+
+Nothing is ever deleted, so the largest customer's history has to fit in memory, once for each draft, close, review or `SUSPECTS` that's running. Three million events in one customer took 2 GB. If it doesn't fit, that connection is reset. A close then stays unfinished, with no drafts for anyone, until it's repeated on a server with more memory. Reports are still accepted.
 
 ## The code
-In src/, **lifetimes** turns events into spans, **usage** measures those, **billing** makes charges of them, and **statements** writes those out. **suspects** judges one customer's events, and **suspect_list** sends everyone's. **state** has the stored tables, with their rules in **state_rules** and what a statement is drawn from in **state_basis**. **books** says which months are closed, and **closing** closes one. **talk** handles a connection, with **access**, **protocol** and **queries**.
+In src/, **lifetimes** turns events into spans, **usage** measures those, **billing** makes charges of them, and **statements** writes those out. **suspects** judges one customer's events, and **suspect_list** sends everyone's. **state** has the stored tables, with their rules in **state_rules**, what a statement is drawn from in **state_basis**, and who can be retired in **state_retirement**. **customers** says in which months a customer has a statement. **books** says which months are closed, and **closing** closes one. **talk** handles a connection, with **access**, **protocol** and **queries**.
