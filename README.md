@@ -88,42 +88,48 @@ A new report brings a customer back from the open month on, and so does a withdr
 Data from earlier releases opens as it is. Once this release has saved to it, an earlier one may refuse it, so keep a backup if you might go back.
 
 ## What's proved
+Events are first turned into *spans*, each a stretch in which a resource ran at one size, and the spans are then measured. A *charge* is a `usage` or an `adjustment` line's quantity. The measuring and the charging are proved, but **that the spans are right is mostly only tested,** and so is the text of every reply. The proofs also trust the store, and don't show that a request finishes.
+
 Of a statement's quantities:
-- A statement is drawn from all of its own customer's events that had come, and hadn't been withdrawn, when its month began to close, once each, and from all the charges on their earlier statements.
-- The events that it treats as newly withdrawn are just those that counted at the previous close and no longer do, each with its own withdrawal.
+- A statement counts each of its own customer's events once: those that had come, and hadn't been withdrawn, when its month began to close. It allows for every charge on their earlier statements.
+- It treats an event as newly withdrawn just if that counted at the previous close and no longer does.
 - The same events give the same spans, in whatever order they came. No span comes before a start of its own resource, on its own meter.
-- A month's workers are just the worker-seconds of the spans that fall in it. Each month begins where the last one ends, and splitting there neither loses a second nor counts one twice.
-- A month's seats are the most that the spans have in use at one of its instants, where a seat is no longer in use at the instant of its release.
-- With the charges of the next statement to close, every month so far has been billed exactly what those events measure in it, whenever each of them came. Its hours add up to that quantity, rounded once. A later month's draft does the same for its own month.
-- Each charge goes from what had been billed to what's now measured, and a statement charges a month and meter at most once.
+- A month's workers are the worker-seconds of the spans that fall in it. No second is lost between two months, or counted in both.
+- A month's seats are the most that the spans have in use at one instant. A seat released at the instant another is taken doesn't raise that.
+- The next statement to close brings what's billed for every month so far to just what the spans measure, however late the events came. A month's hours add up to that quantity, rounded once. A later month's draft does the same for its own month alone.
+- A statement charges a month and meter at most once, for the difference between what had been billed and what's now measured.
 
 Of every change to the stored data, including any that's added later. These are also checked on every write:
-- No change alters or removes a saved event or withdrawal, removes a customer, touches a closed month's saved statements, or reopens a month.
-- A new event, withdrawal, customer, retirement or return counts from the open month. A new event's customer is on the list and isn't left retired, and a new withdrawal's event is saved. So once a month has begun to close, its events, withdrawals and customers are fixed.
-- A statement is only saved while its month is being closed, and no part of one is removed.
+- No saved event or withdrawal is altered or removed, and no customer is removed.
+- A statement is saved only while its month is being closed, and never removed. Once the month is closed, it isn't reopened and its statements don't change.
+- A new event, withdrawal, customer, retirement or return counts from the open month. So once a month has begun to close, its events, withdrawals and customers are fixed.
+- A new event's customer is on the books, even if they were retired. Only a saved event can be withdrawn.
 
-And of the server:
-- An event is recorded just when its id is new, and a repeat changes nothing. Each report in a batch gets its own receipt, and no event is saved that wasn't in the batch.
-- A withdrawal is saved just when its event exists and has none yet, with the name and the reason that were given. A retired customer's also needs an up-to-date review (below). A repeat changes nothing.
-- A customer's *review* is of all their events that stand, less one that's being withdrawn, and all their charges before the open month, including an unfinished close's. It finds something running just if a span ends after the time given. It finds nothing to bill just if every month has been billed what the spans measure, and they have no worker or seat in use from the open month on.
-- A customer is retired just when an up-to-date review found nothing running and nothing to bill. They then have no statement from the open month on, and nothing else changes, for them or for anyone. A withdrawal brings them back just if its review found something to bill. Up to date means that the open month, and the customer's counts of events and withdrawals, are the same.
-- The events that are gathered to find a customer's suspects are all of theirs that count in the open month, once each.
-- A month begins to close only when those before it are closed, and it's over by the time given. It isn't refused then, at least before the year 9999.
-- A month's list of customers has each of those with a statement in it, once. When a close asks for a customer's statement, it's given none only if that's saved already. A closed statement's text is its saved pages, in order.
+Of the commands:
+- A report is recorded just when its id is new, and a repeat changes nothing. That's proved of one report, but the server saves them in batches. Of a batch, it's proved that each report is either on record as it was sent or refused as a conflict, and that no other event is saved.
+- An event can be withdrawn once, and the name and the reason are saved with it. A repeat changes nothing.
+- A customer is retired just when a *review* of their history finds nothing running and nothing to bill. They then have no statement from the open month on, and nothing else changes, for them or for anyone.
+- A withdrawal brings a retired customer back just if a review without that event finds something to bill.
+- A review reads all of the customer's events that aren't withdrawn, and all their charges before the open month, including an unfinished close's. Nothing is running if every span has ended. There's nothing to bill if every month has been billed what the spans measure, and no worker or seat is in use from the open month on.
+- No retirement or withdrawal is saved on an out-of-date review: the open month, and the customer's numbers of events and withdrawals, must still be the same.
+- Suspects are looked for among all of a customer's events that aren't withdrawn.
+- A month begins to close only once it's over and those before it are closed, and it isn't refused then (before the year 9999).
+- A month's list of customers has everyone with a statement in it, once. A closed statement is read back from what was saved, and isn't worked out again.
 - A connection gets a role only if the server library accepted a token from that role's list, and keeps that role and that token's name. A reporter can't withdraw, retire, close or read, staff can't report, and a client that hasn't signed in can't reach the store.
 
-The proofs take the store's word for what its tables hold, and are about the calls that return.
-
 ## What's checked as it runs
-A month is marked closed only if every one of its customers has a summary saved, and a summary is saved only if all of its pages are. A change that fails either check saves nothing. Given those checks, it's proved that a closed month has a whole statement for every customer whose events count in it, unless they were retired for that month, and that a customer who isn't retired is listed from the open month on. Those proofs start from an empty store, and don't look at data that an earlier release saved.
+A statement is saved as pages of text, and then a summary of its charges. A summary is saved only if all of its pages are, and a month is marked closed only if every one of its customers has a summary. A change that fails either check saves nothing.
+
+Given those checks, it's proved that a closed month has a whole statement for every customer whose events count in it, unless they were retired for that month. It's also proved that a customer who isn't retired has a statement from the open month on. Those proofs start from an empty store, and don't look at data that an earlier release saved.
 
 ## What's only tested
-- **That spans follow the other rules in NOTES.md,** including that a started resource has any, their sizes, and where they end. It's proved that only a start or a stop changes whether a resource runs within one second, but not how those seconds are joined up. Spans are compared with a slow model of timely delivery, which has two customers, parts of hours, the seconds around each month's end, and events, withdrawals and retirements that come during a close. Another test shows that a resource's spans don't overlap, and that later events leave earlier spans alone.
-- **That a statement's text, its traces and `TOTALS` agree with its charges.** The model checks those too. Which `withdrawn` lines an adjustment has, and their order, are only tested.
+- **That spans follow the other rules in NOTES.md,** including that a started resource has any, their sizes, and where they end. Spans are compared with a slow model of timely delivery, which has two customers, parts of hours, the seconds around each month's end, and events, withdrawals and retirements that come during a close. Another test shows that a resource's spans don't overlap, and that later events leave earlier spans alone.
+- **That a statement's text, its traces and `TOTALS` agree with its charges,** and that `STATEMENT` and `TOTALS` answer for just that month's customers. The model checks those too. Which `withdrawn` lines an adjustment has, and their order, are only tested.
+- **That a batch of reports treats a repeat as one report does:** it gets `OK duplicate` and not `OK recorded`, and neither a duplicate nor a conflict brings a retired customer back.
 - **Which events are suspects, their kinds and their order.** Those are compared with a slow model, on generated events and on every four events of one resource in three seconds. Another test shows that a resource is `unstopped` just if it would be billed forever.
-- **That no charge or credit is lost across a retirement.** A review and the change that acts on it are separate steps, so it's only tested that equal counts mean nothing came between them. So is that a review's spans, which run to the end of time, measure what later statements' would. The model checks each reply to `RETIRE`, who has each month's statements, and that they still add up.
+- **That no charge or credit is lost across a retirement.** A review and the change that acts on it are separate steps, and it's only tested that the same numbers of events and withdrawals mean that nothing came between them. It's also only tested that a review measures what later statements would. The model checks each reply to `RETIRE`, who has each month's statements, and that they still add up.
 - **That a close saves what it drew up, under the right customer, and finishes.** It reads and saves in many steps, and the proofs see one at a time.
-- The months' dates, parsing, that replies match their receipts, that a withdrawal's name and reason get from its request to the store, that the time given is the server's, that a wrong token is refused, races, and surviving crashes and power failures.
+- The months' dates, parsing, that a reply says what was done, that a withdrawal's name and reason get from its request to the store, that drafts, closes and reviews use the server's present time, that a wrong token is refused, races, and surviving crashes and power failures.
 
 ## Size
 A draft or a close reads each customer's whole history, one customer in memory at a time, while reports keep being accepted. On a four-core machine, test/run.py took in two million events at over 100,000 a second, and closed a month in 5 s and under 500 MB, with half of the events in one customer. Twelve million closed in 33 s. The close's last check holds reports up for 0.1 s with 20,000 customers, and for 3 s with a million.
