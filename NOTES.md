@@ -1,8 +1,7 @@
 # Notes
 
 ## Open questions
-- **Is a customer with something left to bill "still in use"?** They're taken to be, since retiring them would drop a charge or a credit and break rule 2. So a customer who has left can be retired only once their last month has begun to close.
-- **May a withdrawal bring a retired customer back?** Only a new report was said to. But withdrawing one of their events can leave a credit or a charge, which rule 2 says has to reach a statement. So such a withdrawal brings them back, and any other leaves them retired.
+None.
 
 ## Rules that must always hold
 1. A closed statement never changes, and nor do a closed month's totals or who has a statement in it.
@@ -28,6 +27,8 @@
 - A late event is listed under each month that it adjusts.
 - At most 20,000 customers are expected, so the close's last check may hold up reports while it looks at each.
 - Events that an earlier release saved without their order of arrival go by the month that was open, and then by id. Within that month they come before any that have an order.
+- A customer with something left to bill is still in use. So one who has left can be retired only once their last month has begun to close.
+- A withdrawal brings a retired customer back just if it leaves something to charge or credit.
 
 ### Withdrawals and suspects
 - A withdrawal counts from the month that's open when it arrives. An event that arrives and is withdrawn while one month is open appears in no statement.
