@@ -46,6 +46,10 @@ fn sign_in(who: Str) -> Text {
   "AUTH {role} {who}-0123456789abcdef\n"
 }
 
+fn report_all(lines: [Str]) {
+  expect send("reporter", lines.join("\n")) == List.filled(lines.size, "OK recorded").join("\n")
+}
+
 const start_web = "START acme e1 workers web 2026-10-31T22:00:00Z 2"
 
 test "an event is recorded once, and its id can't be reused for another" {
@@ -559,6 +563,52 @@ test "a list of suspects that isn't being read holds nobody up, and stays as it 
     lines = stops[1..].map(line => "stray {line}\n").join("")
     expect write_bytes("list", "", 10s).bytes().utf8_lossy()
       == "OK withdrawn\nOK 999 suspects\n{lines}"
+  })
+}
+
+test "a mistyped year is billed as it stands, and is a suspect whatever time is given" {
+  with_server(() => {
+    set_clock("2027-01-07T12:00:00Z")
+    late_stop = "STOP acme e2 workers web 2062-10-01T01:00:00Z"
+    early_start = "START bolt b1 workers web 1970-01-01T00:00:00Z 2"
+    report_all([
+      "START acme e1 workers web 2026-10-01T00:00:00Z 2",
+      late_stop,
+      early_start,
+      "STOP bolt b2 workers web 2026-10-20T01:00:00Z",
+    ])
+    totals = send("staff", "TOTALS 2026-10")
+    expect totals.contains("acme 2026-10 workers hours=1488.0000 ")
+    expect totals.contains("bolt 2026-10 workers hours=914.0000 ")
+
+    request = "SUSPECTS {each("2026-11-01T00:00:00Z", "1960-01-01T00:00:00Z")}"
+    expect send("staff", request) == "OK 2 suspects\nmisdated {late_stop}\nmisdated {early_start}"
+
+    expect send("staff", "WITHDRAW acme e2 typo") == "OK withdrawn"
+    report_all(["STOP acme e3 workers web 2026-10-01T01:00:00Z"])
+    expect send("staff", request) == "OK 1 suspects\nmisdated {early_start}"
+    expect worker_charges("acme", "2026-10") == [usage_until_stop]
+  })
+}
+
+test "a date is wrong from a second outside its bounds, and the other kinds come first" {
+  with_server(() => {
+    c1 = "STOP edge c1 seats c 1970-01-01T00:00:00Z"
+    a1 = "START edge a1 seats a 2016-09-30T23:59:59Z 1"
+    b1 = "START edge b1 seats b 2016-10-01T00:00:00Z 1"
+    a2 = "STOP edge a2 seats a 2027-01-08T12:00:00Z"
+    b2 = "STOP edge b2 seats b 2027-01-08T12:00:01Z"
+    d1 = "START edge d1 seats d 2062-01-01T00:00:00Z 1"
+    report_all([c1, a1, b1, a2, b2, d1])
+    (cutoff, kind) = each(("2026-11", "misdated"), ("2063-01", "unstopped"))
+
+    // Signing in takes a fraction of a second.
+    set_clock("2027-01-07T12:00:00Z")
+    expect send("staff", "SUSPECTS {cutoff}-01T00:00:00Z")
+      == "OK 4 suspects\nstray {c1}\nmisdated {a1}\nmisdated {b2}\n{kind} {d1}"
+    set_clock("2027-01-07T12:00:01Z")
+    expect send("staff", "SUSPECTS {cutoff}-01T00:00:00Z")
+      == "OK 3 suspects\nstray {c1}\nmisdated {a1}\n{kind} {d1}"
   })
 }
 
