@@ -1,4 +1,6 @@
+import ./calendar { EventTime }
 import ./closing
+import ./events { Action, Event }
 import ./helpers { send, state_after }
 
 const october = YearMonth { year: 2026, month: 10 }
@@ -237,6 +239,52 @@ test "suspects that came during an unfinished close are listed, with their names
   expect send(edit state, "SUSPECTS 2030-01-01T00:00:00Z") == "OK 0 suspects"
   expect send(edit state, "SUSPECTS 2030-01-01T00:00:01Z")
     == "OK 64 suspects\nstray {stops.join("\nstray ")}"
+}
+
+// The books begin in October 2026, and `helpers.now` is the start of 2027-01-06.
+const earliest = calendar.parse_second("2016-10-01T00:00:00Z") else panic("that's a time")
+const latest = calendar.parse_second("2027-01-07T00:00:00Z") else panic("that's a time")
+
+type Date = at(EventTime) | near_earliest(Offset) | near_latest(Offset)
+type Offset = Int where -2 <= it <= 2
+
+fn Date.second(self) -> EventTime {
+  match self {
+    :at(second) => second
+    :near_earliest(offset) => earliest + offset
+    :near_latest(offset) => latest + offset
+  }
+}
+
+test "no date outside the bounds goes unlisted, whatever else its resource did" (
+  history: List<(Date, Action, Bool)>,
+  cutoff: Date,
+) {
+  var state = state_after([])
+  var standing = List<Report>()
+  for number, (date, action, is_withdrawn) in history {
+    event = Event { meter: :workers, resource: "web", at: date.second(), action }
+    report = Report { customer: "acme", id: "e{number}", event }
+    expect send(edit state, report.line()) == "OK recorded"
+    if is_withdrawn {
+      expect send(edit state, "WITHDRAW acme e{number} x") == "OK withdrawn"
+    } else {
+      standing.push(report)
+    }
+  }
+
+  lines = send(edit state, "SUSPECTS {calendar.format_second(cutoff.second())}")
+    .lines()[1..]
+    .map(line => Text(line))
+  expect lines.all(line => standing.any(report => line.ends_with(" {report.line()}")))
+  for report in standing {
+    own = lines.filter(line => line.ends_with(" {report.line()}"))
+    if earliest <= report.event.at <= latest {
+      expect not own.any(line => line.starts_with("misdated "))
+    } else {
+      expect own.size == 1
+    }
+  }
 }
 
 // ## Retirement
