@@ -68,13 +68,16 @@ Each meter has an `adjustment` line for every closed month that has turned out d
 | `removed`, `added` | The spans that late events and withdrawals replaced, and their replacements. The difference is the adjustment |
 
 ### Finding and withdrawing bad reports
-`SUSPECTS` lists the events to look into before a close, by customer, then time, then id. It lists those dated strictly before its time, but judges them by all of the events that aren't withdrawn, including later ones. It answers during an unfinished close too. Each event gets the first kind that fits:
+`SUSPECTS` lists the events to look into before a close, by customer, then time, then id. It lists those dated strictly before its time, and the `misdated` whatever time it's given. It judges them by all of the events that aren't withdrawn, including later ones. It answers during an unfinished close too. Each event gets the first kind that fits:
 
 | Kind | Meaning |
 |-|-|
 | `unstopped` | A start or a resize in the last second in which its resource has any event, if that's left running. Its stop is lost, or it's still in use |
 | `restarted` | A start of a resource that was running just before that second, and has no stop in it |
 | `stray` | A stop or a resize of a resource that wasn't running just before that second, and has no start in it |
+| `misdated` | An event dated more than 24 hours after the server's present time, or before the start of the month that's ten years before the first month. **A wrong date within those bounds isn't caught** |
+
+These are only warnings. A suspect is recorded and billed like any other event, until it's withdrawn.
 
 `WITHDRAW` takes an event back for good. From the open month on, quantities are worked out as if it had never been sent, and earlier months are corrected by adjustments. Its id stays taken, so send a corrected report under a new one.
 

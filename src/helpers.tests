@@ -33,7 +33,12 @@ pub fn send(edit state: State, line: Str) -> Text {
     }
     :suspects(cutoff) => {
       var sent = ""
-      rest = suspect_list.write(Frozen.of(copy state), cutoff, piece => sent.add(piece)) catch _ {
+      rest = suspect_list.write(
+        Frozen.of(copy state),
+        cutoff,
+        now,
+        piece => sent.add(piece),
+      ) catch _ {
         panic("there's no disk to fail")
       }
 

@@ -602,7 +602,6 @@ test "a date is wrong from a second outside its bounds, and the other kinds come
     report_all([c1, a1, b1, a2, b2, d1])
     (cutoff, kind) = each(("2026-11", "misdated"), ("2063-01", "unstopped"))
 
-    // Signing in takes a fraction of a second.
     set_clock("2027-01-07T12:00:00Z")
     expect send("staff", "SUSPECTS {cutoff}-01T00:00:00Z")
       == "OK 4 suspects\nstray {c1}\nmisdated {a1}\nmisdated {b2}\n{kind} {d1}"

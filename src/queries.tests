@@ -233,11 +233,11 @@ test "suspects that came during an unfinished close are listed, with their names
   state.begin_closing(october, helpers.now)
   names = ["10", "9", "Z", "_", "a", "a-", "a/", "aa"]
   stops =
-    names.flat_map(customer => names.map(id => "STOP {customer} {id} seats r 2030-01-01T00:00:00Z"))
+    names.flat_map(customer => names.map(id => "STOP {customer} {id} seats r 2027-01-01T00:00:00Z"))
   for line in stops.reversed() { expect send(edit state, line) == "OK recorded" }
 
-  expect send(edit state, "SUSPECTS 2030-01-01T00:00:00Z") == "OK 0 suspects"
-  expect send(edit state, "SUSPECTS 2030-01-01T00:00:01Z")
+  expect send(edit state, "SUSPECTS 2027-01-01T00:00:00Z") == "OK 0 suspects"
+  expect send(edit state, "SUSPECTS 2027-01-01T00:00:01Z")
     == "OK 64 suspects\nstray {stops.join("\nstray ")}"
 }
 

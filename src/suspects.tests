@@ -38,21 +38,34 @@ fn model_kind(facts: [Fact], fact: Fact) -> Kind? {
   if not was_running and now.all(action => action is not :start(_)) { :stray } else { none }
 }
 
-fn expect_like_model(facts: [Fact], cutoff: Second) {
+const any_date = Bounds { earliest: 0, latest: 3 }
+
+fn expect_like_model(facts: [Fact], cutoff: Second, bounds: Bounds) {
   var expected = List<Suspect>()
   for number, report in reports_of(facts) {
-    kind = model_kind(facts, facts[number]) else continue
-    if report.event.at < cutoff { expected.push(Suspect { kind, report }) }
+    at = report.event.at
+    if at < cutoff and model_kind(facts, facts[number]) is some(kind) {
+      expected.push(Suspect { kind, report })
+    } else if at < bounds.earliest or at > bounds.latest {
+      expected.push(Suspect { kind: :misdated, report })
+    }
   }
 
   expected.sort_by(suspect => suspect.report.id[..])
   expected.sort_by(suspect => suspect.report.event.at)
-  expect find(reports_of(facts), cutoff) == expected
+  expect find(reports_of(facts), cutoff, bounds) == expected
 }
 
-test "the suspects are those of a slow model" (facts: List<Fact>, cutoff: EarlySecond) {
-  expect_like_model(facts, cutoff)
-  expect_like_model(facts, 100)
+test "the suspects are those of a slow model" (
+  facts: List<Fact>,
+  cutoff: EarlySecond,
+  earliest: EarlySecond,
+  latest: EarlySecond,
+) {
+  for bounds in [any_date, Bounds { earliest, latest }] {
+    expect_like_model(facts, cutoff, bounds)
+    expect_like_model(facts, 100, bounds)
+  }
 }
 
 test "so they are for any four events of one resource in three seconds" {
@@ -63,7 +76,11 @@ test "so they are for any four events of one resource in three seconds" {
   (first, second) = (each(choices), each(choices))
   for third in choices {
     for fourth in choices {
-      for cutoff in 1..=3 { expect_like_model([first, second, third, fourth], cutoff) }
+      for cutoff in 1..=3 {
+        for bounds in [any_date, Bounds { earliest: 1, latest: 1 }] {
+          expect_like_model([first, second, third, fourth], cutoff, bounds)
+        }
+      }
     }
   }
 }
@@ -75,8 +92,13 @@ test "a resource is unstopped just if it would be billed forever" (
 ) {
   reports = reports_of(facts)
   endless = lifetimes.spans(reports, meter, 100).filter(span => span.until == 100)
-  unstopped = find(reports, 100)
+  unstopped = find(reports, 100, any_date)
     .filter(suspect => suspect.kind is :unstopped and suspect.report.event.meter == meter)
   expect Set.of(unstopped.map(suspect => suspect.report.event.resource))
     == Set.of(endless.map(span => span.resource))
+}
+
+test "no date is too early for books that begin in the first ten years of the calendar" {
+  bounds = Bounds(YearMonth { year: each(0, 9, 10), month: 1 }, 0)
+  expect calendar.format_second(bounds.earliest) == "0000-01-01T00:00:00Z"
 }

@@ -97,8 +97,10 @@ fn respond(edit connection: listener.Connection, caller: Caller, line: [u8]) -> 
       closing.close(month)
       "OK closed\n"
     }
-    :suspects(cutoff) =>
-      suspect_list.write(database.state(), cutoff, piece => send(edit connection, piece))
+    :suspects(cutoff) => {
+      now = Clock.now().seconds()
+      suspect_list.write(database.state(), cutoff, now, piece => send(edit connection, piece))
+    }
     :query(query) => {
       now = Clock.now().seconds()
       store.read_state(database.state(), state => queries.run(state, query, now))
