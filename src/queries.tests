@@ -241,6 +241,33 @@ test "suspects that came during an unfinished close are listed, with their names
     == "OK 64 suspects\nstray {stops.join("\nstray ")}"
 }
 
+const tied = [
+  "RESIZE acme e2 workers web 2026-10-01T01:00:00Z 50",
+  "STOP acme e3 workers web 2026-10-01T01:00:00Z",
+  "START acme e4 workers web 2026-10-01T01:00:00Z 2",
+].map(line => Text(line))
+
+test "a resize in the second of a restart sets the size, and is a suspect" {
+  var state =
+    state_after(["START acme e1 workers web 2026-10-01T00:00:00Z 2", tied[0], tied[1], tied[2]])
+  request = "SUSPECTS 2026-11-01T00:00:00Z"
+  expect send(edit state, request) == "OK 2 suspects\nunstopped {tied[0]}\nunstopped {tied[2]}"
+
+  expect send(edit state, "STOP acme e5 workers web 2026-10-02T01:00:00Z") == "OK recorded"
+  expect send(edit state, "TOTALS 2026-10").contains(" hours=1202.0000 seconds=4327200\n")
+  expect send(edit state, request) == "OK 1 suspects\nambiguous {tied[0]}"
+  expect send(edit state, "SUSPECTS 2026-10-01T01:00:00Z") == "OK 0 suspects"
+
+  expect send(edit state, "WITHDRAW acme e2 order") == "OK withdrawn"
+  expect send(edit state, "TOTALS 2026-10").contains(" hours=50.0000 seconds=180000\n")
+  expect send(edit state, request) == "OK 0 suspects"
+}
+
+test "such a resize is no suspect if its resource never runs" {
+  var state = state_after([tied[0], tied[1], tied[2]])
+  expect send(edit state, "SUSPECTS 2026-11-01T00:00:00Z") == "OK 0 suspects"
+}
+
 // The books begin in October 2026, and `helpers.now` is the start of 2027-01-06.
 const earliest = calendar.parse_second("2016-10-01T00:00:00Z") else panic("that's a time")
 const latest = calendar.parse_second("2027-01-07T00:00:00Z") else panic("that's a time")
