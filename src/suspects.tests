@@ -102,3 +102,37 @@ test "no date is too early for books that begin in the first ten years of the ca
   bounds = Bounds(YearMonth { year: each(0, 9, 10), month: 1 }, 0)
   expect calendar.format_second(bounds.earliest) == "0000-01-01T00:00:00Z"
 }
+
+type SmallSize = Int where 0 <= it <= 2
+
+// The reports don't say in what order a second's events happened, so the bill may follow another.
+test "nobody is billed above the size that they really had, unless that second has a suspect" (
+  steps: List<(Bool, SmallSize?)>,
+) {
+  // Each step may move on a second, and then gives the resource a size or stops it.
+  var facts = List<Fact>()
+  var real_sizes = Map<Int, Units?>()
+  var at: EarlySecond = 0
+  var size: Units? = none
+  for (is_later, next) in steps {
+    if is_later and at < 2 { at += 1 }
+    action: Action = match (size, next) {
+      (none, none) => continue
+      (none, some(units)) => :start(units)
+      (some(_), some(units)) => :resize(units)
+      (some(_), none) => :stop
+    }
+
+    facts.push(Fact { meter: :workers, resource: :web, at, action })
+    size = next
+    real_sizes[at] = size
+  }
+
+  facts.push(Fact { meter: :workers, resource: :web, at: 3, action: :stop })
+  reports = reports_of(facts)
+  listed = find(reports, 100, any_date).map(suspect => suspect.report.event.at)
+  for span in lifetimes.spans(reports, :workers, 100) {
+    real = real_sizes.get(span.from) else panic("a span begins with an event")
+    expect span.units <= (real else 0) or listed.has(span.from)
+  }
+}
