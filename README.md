@@ -76,6 +76,7 @@ Each meter has an `adjustment` line for every closed month that has turned out d
 | `restarted` | A start of a resource that was running just before that second, and has no stop in it |
 | `stray` | A stop or a resize of a resource that wasn't running just before that second, and has no start in it |
 | `misdated` | An event dated more than 24 hours after the server's present time, or before the start of the month that's ten years before the first month. **A wrong date within those bounds isn't caught** |
+| `ambiguous` | A resize in a second in which its resource also has both a start and a stop, and after which it's running. The resize's size is billed, though the start may have come after it |
 
 These are only warnings. A suspect is recorded and billed like any other event, until it's withdrawn.
 

@@ -4,7 +4,7 @@ import ./calendar { Second }
 import ./events { Action, Report, Units }
 import ./lifetimes
 
-pub type Kind = unstopped | restarted | stray | misdated
+pub type Kind = unstopped | restarted | stray | misdated | ambiguous
 
 pub data Suspect { kind: Kind, report: Report }
 
@@ -42,7 +42,8 @@ fn find_in_resource(reports: [Report], cutoff: Second, bounds: Bounds) -> List<S
       is_before_cutoff: at < cutoff,
       is_misdated: not (bounds.earliest <= at <= bounds.latest),
       was_running,
-      runs_forever: size is not none and at == reports.last()?.event.at,
+      is_running: size is not none,
+      is_last: at == reports.last()?.event.at,
       has_start: actions.any(action => action is :start(_)),
       has_stop: actions.any(action => action is :stop),
     }
@@ -59,8 +60,9 @@ fn find_in_resource(reports: [Report], cutoff: Second, bounds: Bounds) -> List<S
 data Circumstances {
   is_before_cutoff: Bool,
   is_misdated: Bool,
-  was_running: Bool,   // It was running just before that second.
-  runs_forever: Bool,  // It's left running, and has no later event.
+  was_running: Bool,  // It was running just before that second.
+  is_running: Bool,   // It's running after it.
+  is_last: Bool,      // It has no later event.
   has_start: Bool,
   has_stop: Bool,
 }
@@ -72,10 +74,11 @@ fn kind_of(action: Action, second: Circumstances) -> Kind? {
   }
 
   match action {
-    :start(_) | :resize(_) if second.runs_forever => :unstopped
+    :start(_) | :resize(_) if second.is_running and second.is_last => :unstopped
     :start(_) if second.was_running and not second.has_stop => :restarted
     :stop | :resize(_) if not second.was_running and not second.has_start => :stray
     _ if second.is_misdated => :misdated
+    :resize(_) if second.has_start and second.has_stop and second.is_running => :ambiguous
     else => none
   }
 }

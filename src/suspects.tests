@@ -40,6 +40,14 @@ fn model_kind(facts: [Fact], fact: Fact) -> Kind? {
 
 const any_date = Bounds { earliest: 0, latest: 3 }
 
+fn is_ambiguous(facts: [Fact], fact: Fact) -> Bool {
+  own = facts.filter(other => other.meter == fact.meter and other.resource == fact.resource)
+  fact.action is :resize(_)
+    and own.any(other => other.at == fact.at and other.action is :start(_))
+    and own.any(other => other.at == fact.at and other.action is :stop)
+    and runs_before(own, fact.at + 1)
+}
+
 fn expect_like_model(facts: [Fact], cutoff: Second, bounds: Bounds) {
   var expected = List<Suspect>()
   for number, report in reports_of(facts) {
@@ -48,6 +56,8 @@ fn expect_like_model(facts: [Fact], cutoff: Second, bounds: Bounds) {
       expected.push(Suspect { kind, report })
     } else if at < bounds.earliest or at > bounds.latest {
       expected.push(Suspect { kind: :misdated, report })
+    } else if at < cutoff and is_ambiguous(facts, facts[number]) {
+      expected.push(Suspect { kind: :ambiguous, report })
     }
   }
 
@@ -68,17 +78,18 @@ test "the suspects are those of a slow model" (
   }
 }
 
-test "so they are for any four events of one resource in three seconds" {
+test "so they are for any four events of one resource in three seconds, with or without a last stop" {
   choices = [Action.start(0), :resize(1), :stop].flat_map(action => {
     List.filled_by(3, at => Fact { meter: :seats, resource: :web, at, action })
   })
 
   (first, second) = (each(choices), each(choices))
+  last: List<Fact> = each([], [Fact { meter: :seats, resource: :web, at: 3, action: :stop }])
   for third in choices {
     for fourth in choices {
       for cutoff in 1..=3 {
         for bounds in [any_date, Bounds { earliest: 1, latest: 1 }] {
-          expect_like_model([first, second, third, fourth], cutoff, bounds)
+          expect_like_model(last + [first, second, third, fourth], cutoff, bounds)
         }
       }
     }
