@@ -1,9 +1,9 @@
 // Closes a month. Events keep arriving meanwhile, and count from the next month.
 import time { YearMonth }
 import server/rules
-import server/store
 import ./calendar
 import ./events { Name }
+import ./snapshots { latest }
 import ./state { database, Part, State, Summary }
 
 // Together these keep a change to 16 MB, which is well under the store's limit.
@@ -15,8 +15,8 @@ pub fn close(month: YearMonth) {
   database.change(rules.no_caller(), (state, tx) => state.begin_closing(month, tx.now.seconds()))
 
   var unsaved = List<(Name, Part)>()
-  for customer in store.read_state(database.state(), state => state.customers_in(month)) {
-    parts = store.read_state(database.state(), state => parts_to_save(state, customer, month))
+  for customer in snapshots.read(latest, (state, _) => state.customers_in(month)) {
+    parts = snapshots.read(latest, (state, _) => parts_to_save(state, customer, month))
     for part in take parts {
       unsaved.push((customer, part))
       if unsaved.size == parts_per_change { save(month, replace(edit unsaved, [])) }

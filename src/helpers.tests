@@ -3,10 +3,14 @@ import ./calendar
 import ./closing
 import ./protocol
 import ./queries
+import ./rejection { Rejection }
+import ./snapshots { Snapshot }
 import ./state { State }
 import ./suspect_list
 
 pub const now = calendar.parse_second("2027-01-06T00:00:00Z") else panic("that's a time")
+
+pub fn snapshot_of(state: State) -> Snapshot { Snapshot { state: Frozen.of(copy state), now } }
 
 // Handles a request as talk.stet does, but without a disk, at the time `now`, and for ann.
 pub fn send(edit state: State, line: Str) -> Text {
@@ -44,9 +48,10 @@ pub fn send(edit state: State, line: Str) -> Text {
 
       sent + rest
     }
-    :query(query) => queries.run(state, query, now)
+    :query(query) => queries.run(() => snapshot_of(state), query)
   } catch e {
-    return "ERR {e.name}"
+    Rejection(reason) = e else panic("there's no disk to fail")
+    return "ERR {reason.name}"
   }
 
   reply.trim_end()

@@ -93,6 +93,43 @@ test "the totals list each customer's charges, and a late customer doesn't join 
   expect send(edit state, "TOTALS 2027-02") == "ERR early"
 }
 
+// Asks for the totals, and sends `lines` just before the snapshot with this number is taken.
+fn totals_while(take state: State, month: YearMonth, number: Int, lines: [Str]) -> Text {
+  var taken = 0
+  run(() => {
+    if taken == number {
+      for line in lines { expect send(edit state, line).starts_with("OK") }
+    }
+
+    taken += 1
+    helpers.snapshot_of(state)
+  }, :totals(month)).trim_end()
+}
+
+const start_acme = "START acme e1 workers web 2026-10-31T20:00:00Z 1"
+const start_bolt = "START bolt e1 workers web 2026-10-31T20:00:00Z 2"
+
+test "each customer's draft totals are right for some moment, whatever changes meanwhile" {
+  lines: List<Str> = each(
+    ["STOP bolt e2 workers web 2026-10-31T21:00:00Z"],
+    ["WITHDRAW bolt e1 x"],
+    ["WITHDRAW bolt e1 x", "RETIRE bolt"],
+  )
+  var after = state_after([start_acme, start_bolt] + lines)
+  expected = send(edit after, "TOTALS 2026-10")
+  expect totals_while(state_after([start_acme, start_bolt]), october, each(0..3), lines) == expected
+}
+
+test "a close that comes during the totals spoils a draft, but not a closed month's" {
+  var state = state_after([start_acme, start_bolt, "CLOSE 2026-10"])
+  number = each(1, 2)
+  expect totals_while(copy state, october, number, ["CLOSE 2026-11"])
+    == send(edit state, "TOTALS 2026-10")
+
+  month = YearMonth { year: 2026, month: each(11, 12) }
+  expect totals_while(state, month, number, ["CLOSE 2026-11"]) fails Rejection.closing
+}
+
 test "an event can be looked up, with the month that was open when it came" {
   var state =
     state_after(["CLOSE 2026-10", "RESIZE acme e1 workers web 2026-10-15T02:00:00+02:00 3"])

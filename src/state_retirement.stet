@@ -56,10 +56,12 @@ pub fn State.review(self, customer: Name, without: Name?, now: Second) -> Review
     }
   }
 
+  // The charges may have to be worked out, so they're read last.
   books = @books()
-  charged = @fixed_charges(customer)
+  subject = @subject(customer, without)
   var reports = @standing_reports(customer)
   reports.retain(report => report.id != without)
+  charged = @fixed_charges(customer)
 
   var is_running = false, is_billed = true
   for meter in Meter.all {
@@ -70,7 +72,7 @@ pub fn State.review(self, customer: Name, without: Name?, now: Second) -> Review
     }
   }
 
-  Review { subject: @subject(customer, without), is_running, is_billed }
+  Review { subject, is_running, is_billed }
 }
 
 spec fn Review.describes(

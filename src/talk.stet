@@ -4,13 +4,13 @@ import net
 import server/listener
 import server/rules
 import server/saved_state
-import server/store
 import ./access { Caller, Tokens }
 import ./closing
 import ./events { Name, Report }
 import ./protocol
 import ./queries
 import ./rejection { Rejection }
+import ./snapshots { latest }
 import ./state { database, Review }
 import ./suspect_list
 
@@ -101,10 +101,7 @@ fn respond(edit connection: listener.Connection, caller: Caller, line: [u8]) -> 
       now = Clock.now().seconds()
       suspect_list.write(database.state(), cutoff, now, piece => send(edit connection, piece))
     }
-    :query(query) => {
-      now = Clock.now().seconds()
-      store.read_state(database.state(), state => queries.run(state, query, now))
-    }
+    :query(query) => queries.run(latest, query)
   }
 }
 
@@ -169,8 +166,7 @@ fn with_review<T: Copy + Owned, E>(
   var review: Review? = none
   loop {
     if change(review) is some(receipt) { return receipt }
-    now = Clock.now().seconds()
-    review = store.read_state(database.state(), state => state.review(customer, without, now))
+    review = snapshots.read(latest, (state, now) => state.review(customer, without, now))
   }
 }
 
