@@ -43,7 +43,7 @@ A request is one line of words, of up to 1,024 bytes. A client may send up to 25
 |-|-|
 | `CLOSE month` | `OK closed`, once every statement is on disk. Months close in order, after they've ended |
 | `STATEMENT customer month` | `OK n closed` or `OK n draft`, and n lines |
-| `TOTALS month` | The same, with every customer's quantities and no traces |
+| `TOTALS month` | The same, with every customer's quantities and no traces. In a draft, each customer's lines are right for some moment during the request, but not all for the same one. It may get `ERR closing` if a close begins meanwhile |
 | `EVENT customer id` | `OK`, the month that was open when the event arrived, and its report. If it's withdrawn, then also `withdrawn=month by=name reason=reason`, with the month that was open at the withdrawal and the name on that member of staff's token |
 | `WITHDRAW customer id reason` | `OK withdrawn`, once that's on disk. `OK duplicate` if it was already, and nothing changes. `ERR missing` if there's no such event |
 | `RETIRE customer` | `OK retired`, once that's on disk. `OK duplicate` if they were already. `ERR missing` if no event of theirs was ever recorded. `ERR active` if they're still in use |
@@ -54,7 +54,7 @@ A request is one line of words, of up to 1,024 bytes. A client may send up to 25
 - A meter is `workers` or `seats`. A size is how many of them the resource has, from 0 to 1,000,000.
 - A time is RFC 3339, in whole seconds. A month is `YYYY-MM`, in UTC.
 
-A request that's refused gets `ERR` and a word, and changes nothing. src/rejection.stet explains most of the words. The rest close the connection: `auth`, `long` (the line), `full` (too many clients) and `down` (the store failed), as does `unknown`. A request that gets `ERR down` may or may not have been saved, so send it again, and after that or a lost connection, whatever wasn't answered. A long list of suspects can be cut short by `ERR down` too. Every request is safe to repeat, and repeating `CLOSE` finishes one that was interrupted.
+A request that's refused gets `ERR` and a word, and changes nothing. src/rejection.stet explains most of the words. The rest close the connection: `auth`, `long` (the line), `full` (too many clients) and `down` (the store failed), as does `unknown`. A request that gets `ERR down` may or may not have been saved, so send it again, and after that or a lost connection, whatever wasn't answered. If the store fails during a long list of suspects, `ERR down` cuts that short. Every request is safe to repeat, and repeating `CLOSE` finishes one that was interrupted.
 
 ### Reading a statement
 Each meter has an `adjustment` line for every closed month that has turned out differently, and then a `usage` line. Bill their `hours` or `peak`. `seconds` is exact worker-seconds, and `was` and `now` are the adjusted month's whole quantity, in worker-seconds or seats. The indented lines are the trace:
@@ -116,7 +116,7 @@ Of the commands:
 - A withdrawal brings a retired customer back just if a review without that event finds something to bill.
 - A review reads all of the customer's events that aren't withdrawn, and all their charges before the open month, including an unfinished close's. Nothing is running if every span has ended. There's nothing to bill if every month has been billed what the spans measure, and no worker or seat is in use from the open month on.
 - No retirement or withdrawal is saved on an out-of-date review: the open month, and the customer's numbers of events and withdrawals, must still be the same.
-- Suspects are looked for among all of a customer's events that aren't withdrawn.
+- Suspects are looked for among all of a customer's events that had come, going by their saved positions, and hadn't been withdrawn, when the list was asked for.
 - A month begins to close only once it's over and those before it are closed, and it isn't refused then (before the year 9999).
 - A month's list of customers has everyone with a statement in it, once. A closed statement is read back from what was saved, and isn't worked out again.
 - A connection gets a role only if the server library accepted a token from that role's list, and keeps that role and that token's name. A reporter can't withdraw, retire, close or read, staff can't report, and a client that hasn't signed in can't reach the store.
@@ -130,7 +130,7 @@ Given those checks, it's proved that a closed month has a whole statement for ev
 - **That spans follow the other rules in NOTES.md,** including that a started resource has any, their sizes, and where they end. Spans are compared with a slow model of timely delivery, which has two customers, parts of hours, the seconds around each month's end, and events, withdrawals and retirements that come during a close. Another test shows that a resource's spans don't overlap, and that later events leave earlier spans alone.
 - **That a statement's text, its traces and `TOTALS` agree with its charges,** and that `STATEMENT` and `TOTALS` answer for just that month's customers. The model checks those too. Which `withdrawn` lines an adjustment has, and their order, are only tested.
 - **That a batch of reports treats a repeat as one report does:** it gets `OK duplicate` and not `OK recorded`, and neither a duplicate nor a conflict brings a retired customer back.
-- **Which events are suspects, their kinds and their order.** Those are compared with a slow model, on generated events and on every four events of one resource in three seconds. Another test shows that a resource is `unstopped` just if it would be billed forever.
+- **Which events are suspects, their kinds and their order,** and that the events' positions tell which had come by then. Those are compared with a slow model, on generated events and on every four events of one resource in three seconds. Another test shows that a resource is `unstopped` just if it would be billed forever.
 - **That no charge or credit is lost across a retirement.** A review and the change that acts on it are separate steps, and it's only tested that the same numbers of events and withdrawals mean that nothing came between them. It's also only tested that a review measures what later statements would. The model checks each reply to `RETIRE`, who has each month's statements, and that they still add up.
 - **That a close saves what it drew up, under the right customer, and finishes.** It reads and saves in many steps, and the proofs see one at a time.
 - The months' dates, parsing, that a reply says what was done, that a withdrawal's name and reason get from its request to the store, that drafts, closes and reviews use the server's present time, that a wrong token is refused, races, and surviving crashes and power failures.

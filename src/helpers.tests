@@ -37,15 +37,7 @@ pub fn send(edit state: State, line: Str) -> Text {
     }
     :suspects(cutoff) => {
       var sent = ""
-      rest = suspect_list.write(
-        Frozen.of(copy state),
-        cutoff,
-        now,
-        piece => sent.add(piece),
-      ) catch _ {
-        panic("there's no disk to fail")
-      }
-
+      rest = suspect_list.write(() => snapshot_of(state), cutoff, piece => sent.add(piece))
       sent + rest
     }
     :query(query) => queries.run(() => snapshot_of(state), query)

@@ -12,14 +12,19 @@ import server/listener
 import server/rules
 import server/saved_state
 import server/saved_state_disk
+import server/store
 import ./access
 import ./closing
+import ./snapshots
 import ./state { database }
 import ./talk
 
 // Only a request that's been checked against its role can close a month or read the store.
 claim never uses closing.close except [talk.respond]
 claim never uses saved_state.Database.state except [talk.respond]
+
+// Every read of the disk outside a change takes a new snapshot, and survives its being dropped.
+claim never uses store.read_state except [snapshots.read]
 
 data Options is cli.Cli {
   listen: net.Address,     // where clients connect

@@ -1,5 +1,5 @@
 // The stored data.
-part state_rules, state_basis, state_retirement
+part state_rules, state_basis, state_marks, state_retirement
 
 import time { YearMonth }
 import server/saved_state
@@ -85,8 +85,9 @@ pub fn State.record(edit self, report: Report) -> Receipt {
   claim (result is not :conflict) == (@events.row(id)?.event == report.event)
   claim @events.differs_only_at(old @events, id)
 
-  // A new event is saved with the month that's open.
+  // A new event is saved with the month that's open, and the number of events before it.
   claim if result is :recorded { @events.row(id)?.open_month == @saved_books?.open }
+  claim if result is :recorded { @events.row(id)?.position == (old @events).count_in(:all) }
 
   // It brings its customer back if they were retired, and nobody else.
   claim adds_to_open_month(old self, self)

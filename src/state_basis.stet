@@ -164,7 +164,7 @@ fn State.ids_withdrawn_by(self, customer: Name, month: YearMonth) -> Set<Name> {
 
 // Returns all of a customer's events that aren't withdrawn, which are those of the open month's
 // statement.
-pub fn State.standing_reports(self, customer: Name) -> List<Report> {
+fn State.standing_reports(self, customer: Name) -> List<Report> {
   claim @saved_books is some(books) and @are_events_of(customer, books.open, result)
 
   open = @books().open

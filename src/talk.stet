@@ -97,10 +97,7 @@ fn respond(edit connection: listener.Connection, caller: Caller, line: [u8]) -> 
       closing.close(month)
       "OK closed\n"
     }
-    :suspects(cutoff) => {
-      now = Clock.now().seconds()
-      suspect_list.write(database.state(), cutoff, now, piece => send(edit connection, piece))
-    }
+    :suspects(cutoff) => suspect_list.write(latest, cutoff, piece => send(edit connection, piece))
     :query(query) => queries.run(latest, query)
   }
 }
