@@ -17,7 +17,7 @@ from concurrent.futures import ThreadPoolExecutor
 PORT = int(os.environ["PORT"])
 EVENTS = int(os.environ.get("EVENTS", 100_000))
 CROWD = 16 if EVENTS <= 100_000 else 2  # Each of them has the big customer in memory.
-JANUARY, FEBRUARY, MARCH = 1735689600, 1738368000, 1740787200  # of 2025
+JANUARY, FEBRUARY, MARCH, APRIL = 1735689600, 1738368000, 1740787200, 1743465600  # of 2025
 MONTHS = {"2025-01": (JANUARY, FEBRUARY), "2025-02": (FEBRUARY, MARCH)}
 SUSPECTS = "SUSPECTS 2026-01-01T00:00:00Z"
 
@@ -83,10 +83,11 @@ def make_lives(rng):
     return lives
 
 
-def make_lines(lives):
-    def stamp(second):
-        return time.strftime("%Y-%m-%dT%H:%M:%SZ", time.gmtime(second))
+def stamp(second):
+    return time.strftime("%Y-%m-%dT%H:%M:%SZ", time.gmtime(second))
 
+
+def make_lines(lives):
     for number, (customer, meter, start, stop, size) in enumerate(lives):
         yield f"START {customer} a{number} {meter} r{number} {stamp(start)} {size}\n"
         yield f"STOP {customer} z{number} {meter} r{number} {stamp(stop)}\n"
@@ -190,6 +191,26 @@ def retire_everyone(line):
     assert {row.split()[1] for row in ask("TOTALS 2025-04")} == {"big"}
 
 
+def retire_while_reporting():
+    """A stray resize comes every 50 ms, which is less than a review of the customer takes."""
+    for kind, verb, delay, size in [("a", "START", 0, " 1"), ("b", "STOP", 20, "")]:
+        lines = [f"{verb} c {kind}{n} workers j{n} {stamp(APRIL + 30 * n + delay)}{size}\n" for n in range(50_000)]
+        assert stream(lines) == {"OK recorded\n": len(lines)}
+    ask("CLOSE 2025-04")
+
+    with ThreadPoolExecutor(1) as staff:
+        retiring = staff.submit(stream, ["RETIRE c\n"], "staff")
+        for number in range(200):
+            answered = retiring.done()
+            assert stream([f"RESIZE c r{number} workers none {stamp(APRIL)} 1\n"]) == {"OK recorded\n": 1}
+            if answered:
+                break
+            time.sleep(0.05)
+        assert answered, "RETIRE waited for the reports to stop"
+        assert retiring.result() in [{"ERR active\n": 1}, {"OK retired\n": 1}]
+    assert stream(["RETIRE c\n"], "staff") == {"OK retired\n": 1}
+
+
 def main():
     rng = random.Random(1)
     lives = make_lives(rng)
@@ -226,6 +247,7 @@ def main():
             expect_reports_during(request, timely[0])
 
         retire_everyone(timely[0])
+        retire_while_reporting()
         send_backlog()
 
         server.terminate()
