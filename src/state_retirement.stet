@@ -137,6 +137,13 @@ pub fn State.retire(edit self, customer: Name, review: Review?) -> RetirementRec
     some(_) => succeeds and if is_fresh { result == :retired } else { result is none }
   }
 
+  // Only a close can make it ask for a second review, so no sender can keep staff waiting.
+  claim if succeeds and result is none and review is some(given) {
+    given.subject.customer != customer
+      or given.subject.without is not none
+      or given.subject.open != @saved_books?.open
+  }
+
   // They keep their statements up to the open month, and have none from then on.
   claim if succeeds and result == :retired {
     @is_retired(customer) and @saved_books is some(books) and every month: YearMonth {
