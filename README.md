@@ -85,7 +85,7 @@ These are only warnings. A suspect is recorded and billed like any other event, 
 ### Retiring a customer
 `RETIRE` takes a customer off the books from the open month on: `TOTALS` leaves them out, and `STATEMENT` gets `ERR missing`. Months that are closed, or have begun to close, stay as they were. `EVENT`, `WITHDRAW` and `SUSPECTS` still answer for them.
 
-A customer is still in use while any resource of theirs is running or is yet to run, or while they have usage or an adjustment left to bill. So for a mistyped name, withdraw its reports first, and if any were billed, close the month that has the credit. For a customer who has left, close their last month first.
+A customer is still in use while any resource of theirs is running or is yet to run, or while they have usage or an adjustment left to bill. So for a mistyped name, withdraw its reports first, and if any were billed, close the month that has the credit. For a customer who has left, close their last month first. They also count as in use if one of their events is recorded or withdrawn while `RETIRE` is looking at them, so try again once their reports have stopped.
 
 A new report brings a customer back from the open month on, and so does a withdrawal that leaves something to charge or credit. They get no statements for the months that closed without them.
 
@@ -112,7 +112,7 @@ Of every change to the stored data, including any that's added later. These are 
 Of the commands:
 - A report is recorded just when its id is new, and a repeat changes nothing. That's proved of one report, but the server saves them in batches. Of a batch, it's proved that each report is either on record as it was sent or refused as a conflict, and that no other event is saved.
 - An event can be withdrawn once, and the name and the reason are saved with it. A repeat changes nothing.
-- A customer is retired just when a *review* of their history finds nothing running and nothing to bill. They then have no statement from the open month on, and nothing else changes, for them or for anyone.
+- A customer is retired just when a *review* of their history finds nothing running and nothing to bill, and they've had no event or withdrawal since. Only a close makes `RETIRE` review them again. They then have no statement from the open month on, and nothing else changes, for them or for anyone.
 - A withdrawal brings a retired customer back just if a review without that event finds something to bill.
 - A review reads all of the customer's events that aren't withdrawn, and all their charges before the open month, including an unfinished close's. Nothing is running if every span has ended. There's nothing to bill if every month has been billed what the spans measure, and no worker or seat is in use from the open month on.
 - No retirement or withdrawal is saved on an out-of-date review: the open month, and the customer's numbers of events and withdrawals, must still be the same.
@@ -140,7 +140,7 @@ A draft or a close reads each customer's whole history, one customer in memory a
 
 `SUSPECTS` also reads one customer at a time while reports keep being accepted, and takes up to twice as long as a draft of the totals. Its reply is sent as it's made: three million suspects among 20,000 customers, 460 MB of lines, took 8 s and 60 MB.
 
-`RETIRE` reads the customer's whole history too, and so does a `WITHDRAW` for a retired customer. Reports keep being accepted, and if one of that customer's own arrives meanwhile, it's read again. With three million events in one customer, either took 3 to 6 s and under 1 GB, and a report waited 0.15 s at most. One connection retired 20,000 small customers in 12 s.
+`RETIRE` reads the customer's whole history too, and so does a `WITHDRAW` for a retired customer. Reports keep being accepted meanwhile. With three million events in one customer, either took 3 to 6 s and under 1 GB, and a report waited 0.15 s at most. One connection retired 20,000 small customers in 12 s.
 
 Nothing is ever deleted, so the largest customer's history has to fit in memory, once for each draft, close, review or `SUSPECTS` that's running. Three million events in one customer took 2 GB. If it doesn't fit, that connection is reset. A close then stays unfinished, with no drafts for anyone, until it's repeated on a server with more memory. Reports are still accepted.
 

@@ -754,14 +754,31 @@ test "a withdrawal that races two retirements is credited" {
   })
 }
 
-test "a report with nothing to bill doesn't get a retirement that it races refused" {
+// Races a retirement of bolt, who has nothing to bill, with a report. Returns the two replies.
+fn retire_during(line: Str) -> List<Text> {
+  expect send("reporter", stray_stop) == "OK recorded"
+  requests: List<(Text, Text)> = [("staff", "RETIRE bolt"), ("reporter", line)]
+  simulate(only: [], () => tasks.map(requests, ((name, request)) => send(name, request)))
+}
+
+test "a customer's own new report may get a retirement that it races refused, with nothing changed" {
   with_server(() => {
-    expect send("reporter", stray_stop) == "OK recorded"
-    requests: List<(Text, Text)> = [
-      ("staff", "RETIRE bolt"),
-      ("reporter", stray_stop.replace("b1", "b2")),
-    ]
-    replies = simulate(only: [], () => tasks.map(requests, ((name, line)) => send(name, line)))
-    expect replies == ["OK retired", "OK recorded"]
+    replies = retire_during(stray_stop.replace("b1", "b2"))
+    expect replies[1] == "OK recorded"
+    if replies[0] != "OK retired" {
+      expect replies[0] == "ERR active"
+      expect send("staff", "RETIRE bolt") == "OK retired"
+    }
+  })
+}
+
+test "no other report does" {
+  with_server(() => {
+    (line, reply) = each(
+      (stray_stop.replace("bolt", "bolt2"), "OK recorded"),
+      (Text(stray_stop), "OK duplicate"),
+      (stray_stop.replace("seats", "workers"), "ERR conflict"),
+    )
+    expect retire_during(line) == ["OK retired", reply]
   })
 }

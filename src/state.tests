@@ -293,6 +293,19 @@ test "a review can't retire a customer once they've had another event or withdra
   var state = state_after([start_web, stop_web, "CLOSE 2026-10"])
   review = state.review("acme", none, helpers.now)
   expect helpers.send(edit state, line).starts_with("OK")
-  expect (state.retire("acme", review) is none) == is_own
+  if is_own {
+    expect state.retire("acme", review) fails Rejection.active
+  } else {
+    expect state.retire("acme", review) == :retired
+  }
+
   expect state.is_retired("acme") == not is_own
+}
+
+test "a close puts a review out of date, but doesn't make its customer count as in use" {
+  var state = state_after([start_web, stop_web, "CLOSE 2026-10"])
+  review = state.review("acme", none, helpers.now)
+  state.begin_closing(november, helpers.now)
+  expect state.retire("acme", review) is none
+  expect helpers.send(edit state, "RETIRE acme") == "OK retired"
 }

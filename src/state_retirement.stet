@@ -123,11 +123,15 @@ pub fn State.is_retired(self, customer: Name) -> Bool {
 
 pub type RetirementReceipt = retired | duplicate
 
-// Returns none if it needs an up-to-date review of the customer. Any review will do to refuse, or a
-// customer whose reports kept coming would never get an answer.
+// Returns none if it needs an up-to-date review of the customer. One who has had an event recorded
+// or withdrawn since their review counts as in use, or they might never get an answer.
 pub fn State.retire(edit self, customer: Name, review: Review?) -> RetirementReceipt? {
   spec was = (old @customers).row(customer)
-  spec is_in_use = review is some(given) and (given.is_running or not given.is_billed)
+  spec is_in_use = review is some(given)
+    and (given.is_running
+      or not given.is_billed
+      or given.subject.event_count != (old @events).count_in(:under(customer))
+      or given.subject.withdrawal_count != (old @withdrawals).count_in(:under(customer)))
   spec is_fresh = review is some(given) and (old self).is_current(given.subject, customer, none)
 
   claim match was {
@@ -160,8 +164,11 @@ pub fn State.retire(edit self, customer: Name, review: Review?) -> RetirementRec
   if known.is_retired() { return :duplicate }
 
   found = try review
-  if found.is_running or not found.is_billed { fail Rejection.active }
-  if found.subject != @subject(customer, none) { return none }
+  current = @subject(customer, none)
+  has_changed = found.subject.event_count != current.event_count
+    or found.subject.withdrawal_count != current.withdrawal_count
+  if found.is_running or not found.is_billed or has_changed { fail Rejection.active }
+  if found.subject != current { return none }
   @customers.put(customer, known.retired(@books().open))
   :retired
 }

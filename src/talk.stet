@@ -154,7 +154,7 @@ fn retire(customer: Name) -> Text {
 }
 
 // Tries a change with no review of the customer, and then with a new one for as long as it returns
-// none. Reports don't wait for a review, so one of the customer's own may put it out of date.
+// none. Nothing waits for a review, so another request may put it out of date.
 fn with_review<T: Copy + Owned, E>(
   customer: Name,
   without: Name?,
