@@ -782,3 +782,32 @@ test "no other report does" {
     expect retire_during(line) == ["OK retired", reply]
   })
 }
+
+// ## Lists of withdrawals
+
+test "a list of withdrawals is answered as if they came one at a time" {
+  with_server(() => {
+    for name in ["away", "back"] {
+      report_all([
+        "START {name} e1 workers w 2026-10-01T00:00:00Z 1",
+        "STOP {name} e2 workers w 2026-10-01T00:00:00Z",
+      ])
+      expect send("staff", "RETIRE {name}") == "OK retired"
+    }
+
+    list = [
+      ("WITHDRAW away e1 typo", "OK withdrawn"),
+      ("WITHDRAW away e1 typo", "OK duplicate"),
+      ("WITHDRAW away e9 typo", "ERR missing"),
+      ("WITHDRAW away e2 typo", "OK withdrawn"),
+      ("WITHDRAW back e2 typo", "OK withdrawn"),
+      ("WITHDRAW back e1 typo", "OK withdrawn"),
+    ]
+    expect send("staff", list.map(pair => pair.0).join("\n")) == list.map(pair => pair.1).join("\n")
+    expect send("staff", "TOTALS 2026-10") == """
+      OK 2 draft
+      usage back 2026-10 workers hours=0.0000 seconds=0
+      usage back 2026-10 seats peak=0
+      """
+  })
+}

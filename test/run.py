@@ -211,6 +211,28 @@ def retire_while_reporting():
     assert stream(["RETIRE c\n"], "staff") == {"OK retired\n": 1}
 
 
+def time_withdrawals(lines, limit):
+    connection, replies = connect("staff")
+    began = time.time()
+    connection.sendall("".join(lines).encode())
+    for _ in lines:
+        assert replies.readline() == "OK withdrawn\n"
+        assert time.time() - began < limit, f"{lines[0].strip()} and the rest took over {limit:.1f} s"
+    return time.time() - began
+
+
+def withdraw_long_list():
+    for name in ["kept", "gone"]:
+        stops = [f"STOP {name} e{n} workers job{n} {stamp(APRIL + 60 * n)}\n" for n in range(8000)]
+        assert stream(stops) == {"OK recorded\n": len(stops)}
+    ask("RETIRE gone")
+
+    kept = time_withdrawals([f"WITHDRAW kept e{n} typo\n" for n in range(8000)], 60)
+    gone = time_withdrawals([f"WITHDRAW gone e{n} typo\n" for n in range(8000)], 2 * kept + 3)
+    print(f"8000 withdrawals in {kept:.1f} s, and {gone:.1f} s if the customer is retired")
+    assert stream(["RETIRE gone\n"], "staff") == {"OK duplicate\n": 1}
+
+
 def main():
     rng = random.Random(1)
     lives = make_lives(rng)
@@ -248,6 +270,7 @@ def main():
 
         retire_everyone(timely[0])
         retire_while_reporting()
+        withdraw_long_list()
         send_backlog()
 
         server.terminate()
