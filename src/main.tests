@@ -811,3 +811,42 @@ test "a list of withdrawals is answered as if they came one at a time" {
       """
   })
 }
+
+type Few = Int where 0 <= it <= 7
+data Slip { is_bolt: Bool, event: Few }
+
+// Some of these can go with nothing to bill, and some only if others go too.
+const settled: List<(Text, Text)> = [
+  ("START", "workers w 2026-11-01T00:00:00Z 1"),
+  ("STOP", "workers w 2026-11-01T00:00:00Z"),
+  ("STOP", "workers w 2026-11-01T00:00:00Z"),
+  ("START", "seats a 2026-10-01T00:00:00Z 2"),
+  ("STOP", "seats a 2026-10-02T00:00:00Z"),
+  ("START", "seats b 2026-10-02T00:00:00Z 2"),
+  ("STOP", "seats b 2026-10-03T00:00:00Z"),
+]
+
+test "so is any list, for any retired customers, and the same ones come back" (slips: List<Slip>) {
+  with_server(() => {
+    names = ["list-acme", "list-bolt", "each-acme", "each-bolt"]
+    for name in names {
+      lines = List.filled_by(settled.size, n => "{settled[n].0} {name} e{n} {settled[n].1}")
+      report_all(lines.map(line => line[..]))
+    }
+
+    expect send("staff", "CLOSE 2026-10") == "OK closed"
+    for name in names { expect send("staff", "RETIRE {name}") == "OK retired" }
+
+    lines = slips.map(
+      slip => "WITHDRAW list-{if slip.is_bolt { "bolt" } else { "acme" }} e{slip.event} x\n"
+    )
+    one_by_one =
+      lines.map(line => send("staff", line.replace("list-", "each-") + "STATUS").lines()[0] + "\n")
+    expect send("staff", lines.join("") + "STATUS")
+      == one_by_one.join("") + "OK first=2026-10 open=2026-11"
+    for name in ["acme", "bolt"] {
+      expect send("staff", "STATEMENT list-{name} 2026-11").replace("list-", "each-")
+        == send("staff", "STATEMENT each-{name} 2026-11")
+    }
+  })
+}

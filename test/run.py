@@ -221,16 +221,49 @@ def time_withdrawals(lines, limit):
     return time.time() - began
 
 
-def withdraw_long_list():
-    for name in ["kept", "gone"]:
-        stops = [f"STOP {name} e{n} workers job{n} {stamp(APRIL + 60 * n)}\n" for n in range(8000)]
-        assert stream(stops) == {"OK recorded\n": len(stops)}
-    ask("RETIRE gone")
+def histories():
+    """Yields events that can be withdrawn in order with nothing to bill, and others to keep."""
+    minutes = [(n, APRIL + 60 * n) for n in range(8000)]
+    yield [("STOP", "workers", f"job{n}", at, "") for n, at in minutes], []
+    yield [("STOP", "seats", "one", at, "") for _, at in reversed(minutes)], []
+    yield [("RESIZE", "workers", "one", APRIL, n) for n, _ in minutes], []
 
-    kept = time_withdrawals([f"WITHDRAW kept e{n} typo\n" for n in range(8000)], 60)
-    gone = time_withdrawals([f"WITHDRAW gone e{n} typo\n" for n in range(8000)], 2 * kept + 3)
-    print(f"8000 withdrawals in {kept:.1f} s, and {gone:.1f} s if the customer is retired")
-    assert stream(["RETIRE gone\n"], "staff") == {"OK duplicate\n": 1}
+    def whole(meter, size):
+        return [("START", meter, "whole", APRIL, size), ("STOP", meter, "whole", APRIL + 2_000_000, "")]
+
+    yield [("RESIZE", "workers", "whole", at, 3) for _, at in minutes], whole("workers", 3)
+    yield [("START", "workers", f"job{n}", JANUARY - 1 - n, 1) for n, _ in minutes], [
+        ("STOP", "workers", f"job{n}", JANUARY, "") for n, _ in minutes
+    ]
+
+    # These seats are all released before the peak.
+    yield [("START", "seats", f"s{n}", at, 1) for n, at in minutes], [
+        ("STOP", "seats", f"s{n}", APRIL + 500_000, "") for n, _ in minutes
+    ] + [("START", "seats", "peak", APRIL + 500_000, 9000), ("STOP", "seats", "peak", APRIL + 500_001, "")]
+
+
+def withdraw_long_lists():
+    """However a history is made up, a list takes about as long whether or not its customer is retired."""
+    lists = []
+    for number, (wrong, right) in enumerate(histories()):
+        for name in [f"kept{number}", f"gone{number}a", f"gone{number}b"]:
+            lines = [
+                f"{verb} {name} e{n} {meter} {resource} {stamp(at)} {size}\n"
+                for n, (verb, meter, resource, at, size) in enumerate(wrong + right)
+            ]
+            assert stream(lines) == {"OK recorded\n": len(lines)}
+        lists.append(range(len(wrong)))
+    ask("CLOSE 2025-05")
+
+    for number, ids in enumerate(lists):
+        # The two retired customers' withdrawals take turns.
+        names = [f"gone{number}a", f"gone{number}b"]
+        retire = [f"RETIRE {name}\n" for name in names]
+        assert stream(retire, "staff") == {"OK retired\n": 2}
+        kept = time_withdrawals([f"WITHDRAW kept{number} e{n} typo\n" for n in ids], 60)
+        gone = time_withdrawals([f"WITHDRAW {name} e{n} typo\n" for n in ids for name in names], 4 * kept + 5)
+        print(f"{len(ids)} withdrawals in {kept:.1f} s, and for each of two retired customers in {gone:.1f} s")
+        assert stream(retire, "staff") == {"OK duplicate\n": 2}
 
 
 def main():
@@ -270,7 +303,7 @@ def main():
 
         retire_everyone(timely[0])
         retire_while_reporting()
-        withdraw_long_list()
+        withdraw_long_lists()
         send_backlog()
 
         server.terminate()
