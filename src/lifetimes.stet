@@ -89,10 +89,38 @@ pub fn size_after(size: Units?, actions: [Action]) -> Units? {
   claim if not has_start { (result is not none) == (size is not none and not has_stop) }
   claim if has_start and not has_stop { result is not none }
 
-  started = actions.filter_map(action => if action is :start(units) { units } else { none })
-  resized = actions.filter_map(action => if action is :resize(units) { units } else { none })
-  stops = actions.count(action => action is :stop)
+  var tally = Tally {}
+  for done, action in actions {
+    invariant (tally.starts > 0) == actions[..done].any(each => each is :start(_))
+    invariant (tally.stops > 0) == actions[..done].any(each => each is :stop)
+    invariant (tally.starts > 0) == (tally.started is not none)
 
-  is_running = if started.size == stops { size is not none } else { started.size > stops }
-  if is_running { resized.min() else started.min() else size } else { none }
+    tally.add(action)
+  }
+
+  tally.size_after(size)
+}
+
+// All that matters of what a resource did in one second.
+pub data Tally {
+  starts: Size = 0,
+  stops: Size = 0,
+  started: Units? = none,  // The smallest size of any start.
+  resized: Units? = none,  // And of any resize.
+}
+
+pub fn Tally.add(edit self, action: Action) {
+  match action {
+    :start(units) => {
+      @starts += 1
+      @started = min(units, @started else units)
+    }
+    :resize(units) => @resized = min(units, @resized else units)
+    :stop => @stops += 1
+  }
+}
+
+pub fn Tally.size_after(self, size: Units?) -> Units? {
+  is_running = if @starts == @stops { size is not none } else { @starts > @stops }
+  if is_running { @resized else @started else size } else { none }
 }
