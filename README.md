@@ -80,7 +80,7 @@ Each meter has an `adjustment` line for every closed month that has turned out d
 
 These are only warnings. A suspect is recorded and billed like any other event, until it's withdrawn.
 
-`WITHDRAW` takes an event back for good. From the open month on, quantities are worked out as if it had never been sent, and earlier months are corrected by adjustments. Its id stays taken, so send a corrected report under a new one.
+`WITHDRAW` takes an event back for good. From the open month on, quantities are worked out as if it had never been sent, and earlier months are corrected by adjustments. Its id stays taken, so send a corrected report under a new one. Send a long list of withdrawals without waiting for the replies, and with no other requests among them. That's much faster, and has the same replies and effects.
 
 ### Retiring a customer
 `RETIRE` takes a customer off the books from the open month on: `TOTALS` leaves them out, and `STATEMENT` gets `ERR missing`. Months that are closed, or have begun to close, stay as they were. `EVENT`, `WITHDRAW` and `SUSPECTS` still answer for them.
@@ -111,9 +111,9 @@ Of every change to the stored data, including any that's added later. These are 
 
 Of the commands:
 - A report is recorded just when its id is new, and a repeat changes nothing. That's proved of one report, but the server saves them in batches. Of a batch, it's proved that each report is either on record as it was sent or refused as a conflict, and that no other event is saved.
-- An event can be withdrawn once, and the name and the reason are saved with it. A repeat changes nothing.
+- An event can be withdrawn once, and the name and the reason are saved with it. A repeat changes nothing. Each withdrawal in a list gets the receipt that it would if they came one at a time, and no other is saved.
 - A customer is retired just when a *review* of their history finds nothing running and nothing to bill, and they've had no event or withdrawal since. Only a close makes `RETIRE` review them again. They then have no statement from the open month on, and nothing else changes, for them or for anyone.
-- A withdrawal brings a retired customer back just if a review without that event finds something to bill.
+- A withdrawal brings a retired customer back just if a review without that event finds something to bill. After a list of them, the customer stays retired only if there's nothing to bill at its end, and comes back only if there was after one of them.
 - A review reads all of the customer's events that aren't withdrawn, and all their charges before the open month, including an unfinished close's. Nothing is running if every span has ended. There's nothing to bill if every month has been billed what the spans measure, and no worker or seat is in use from the open month on.
 - No retirement or withdrawal is saved on an out-of-date review: the open month, and the customer's numbers of events and withdrawals, must still be the same.
 - Suspects are looked for among all of a customer's events that had come, going by their saved positions, and hadn't been withdrawn, when the list was asked for.
@@ -132,6 +132,7 @@ Given those checks, it's proved that a closed month has a whole statement for ev
 - **That a batch of reports treats a repeat as one report does:** it gets `OK duplicate` and not `OK recorded`, and neither a duplicate nor a conflict brings a retired customer back.
 - **Which events are suspects, their kinds and their order,** and that the events' positions tell which had come by then. Those are compared with a slow model, on generated events and on every four events of one resource in three seconds. Another test shows that a resource is `unstopped` just if it would be billed forever.
 - **That no charge or credit is lost across a retirement.** A review and the change that acts on it are separate steps, and it's only tested that the same numbers of events and withdrawals mean that nothing came between them. It's also only tested that a review measures what later statements would. The model checks each reply to `RETIRE`, who has each month's statements, and that they still add up.
+- **That a list of withdrawals brings a customer back for something to bill that a later one in the list takes away.** Finding the first that changes a quantity is compared with measuring the whole history after each, and whole lists are compared with the same withdrawals sent singly.
 - **That a close saves what it drew up, under the right customer, and finishes.** It reads and saves in many steps, and the proofs see one at a time.
 - The months' dates, parsing, that a reply says what was done, that a withdrawal's name and reason get from its request to the store, that drafts, closes and reviews use the server's present time, that a wrong token is refused, races, and surviving crashes and power failures.
 

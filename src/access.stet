@@ -44,6 +44,6 @@ pub fn sign_in(socket: net.Conn, line: [u8], tokens: Tokens) -> Caller? {
 
 pub table may(role: Role, request: Request) -> Bool {
   :reporter | :report(_) => true
-  :staff    | :withdraw(_, _, _) or :retire(_) or :close(_) or :suspects(_) or :query(_) => true
+  :staff    | :withdraw(_) or :retire(_) or :close(_) or :suspects(_) or :query(_) => true
   _         | _          => false
 }

@@ -37,6 +37,9 @@ pub fn Report.line(self) -> Text {
   }
 }
 
+// What a member of staff asks to withdraw, and why.
+pub data Retraction { customer: Name, id: Name, reason: Name }
+
 // Takes an event back for good.
 pub data Withdrawal {
   open_month: YearMonth,  // The month that was open when it arrived, and from which it counts.

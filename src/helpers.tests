@@ -1,11 +1,12 @@
 import time { YearMonth }
 import ./calendar
 import ./closing
+import ./events { Name, Retraction }
 import ./protocol
 import ./queries
 import ./rejection { Rejection }
 import ./snapshots { Snapshot }
-import ./state { State }
+import ./state { Review, State, WithdrawalReceipt }
 import ./suspect_list
 
 pub const now = calendar.parse_second("2027-01-06T00:00:00Z") else panic("that's a time")
@@ -16,13 +17,12 @@ pub fn snapshot_of(state: State) -> Snapshot { Snapshot { state: Frozen.of(copy 
 pub fn send(edit state: State, line: Str) -> Text {
   reply = match protocol.parse(line) {
     :report(report) => "OK {state.record(report).name}"
-    :withdraw(customer, id, reason) => {
-      receipt = state.withdraw(customer, id, "ann", reason)
-        else state.withdraw(customer, id, "ann", reason, state.review(customer, id, now))
-      "OK {receipt?.name else panic("the review is new")}"
+    :withdraw(retraction) => match withdraw_all(edit state, [retraction])[0] {
+      :missing => "ERR missing"
+      receipt => "OK {receipt.name}"
     }
     :retire(customer) => {
-      receipt = state.retire(customer, state.review(customer, none, now))
+      receipt = state.retire(customer, state.review(customer, [], now))
       "OK {receipt?.name else panic("the review is new")}"
     }
     :close(month) => {
@@ -47,6 +47,18 @@ pub fn send(edit state: State, line: Str) -> Text {
   }
 
   reply.trim_end()
+}
+
+fn withdraw_all(edit state: State, list: [Retraction]) -> List<WithdrawalReceipt> {
+  var reviews = Map<Name, Review>()
+  loop {
+    match state.withdraw_all(list, "ann", reviews) {
+      :done(receipts) => return receipts
+      :needs_reviews(due) => for customer, ids in due {
+        reviews[customer] = state.review(customer, ids, now)
+      }
+    }
+  }
 }
 
 pub fn state_after(lines: [Str]) -> State {

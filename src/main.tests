@@ -850,3 +850,58 @@ test "so is any list, for any retired customers, and the same ones come back" (s
     }
   })
 }
+
+test "a list is answered without waiting for the rest of a line, and the lines after it are too" {
+  with_server(() => {
+    report_wrong_size()
+    _ = write_bytes("list", sign_in("staff"), 10s)
+    list = "WITHDRAW acme e1 x\nWITHDRAW acme e2 x\nWITHDRAW acme e"
+    expect write_bytes("list", list, 1s).bytes() == "OK withdrawn\nOK withdrawn\n"
+
+    scenarios.wait(20s)
+    rest = "3 x\nWITHDRAW acme e3 x\nWITHDRAW acme e1\nWITHDRAW acme e4 x\nEVENT acme e3\n"
+    expect write_bytes("list", rest, 1s).bytes().utf8_lossy().lines() == [
+      "OK withdrawn",
+      "OK duplicate",
+      "ERR args",
+      "ERR missing",
+      "OK 2026-10 {wrong_resize} withdrawn=2026-10 by=ann reason=x",
+    ]
+  })
+}
+
+// Either stop can go with nothing to bill, but not both.
+fn retire_with_two_stops() {
+  report_all([start_web, stop_web, stop_web.replace("e2", "e3"), stray_stop])
+  expect send("staff", "CLOSE 2026-10\nRETIRE acme\nRETIRE bolt")
+    == "OK closed\nOK retired\nOK retired"
+}
+
+const lost_stop = "adjustment acme 2026-10 workers hours=2.0000 seconds=7200 was=7200 now=14400"
+
+test "two lists that race don't lose a charge that only both together leave" {
+  with_server(() => {
+    retire_with_two_stops()
+    replies = simulate(only: [], () => tasks.map(["e2", "e3"], id => {
+      send("staff {id}", "WITHDRAW bolt b1 x\nWITHDRAW acme {id} x")
+    }))
+
+    expect replies.sorted() == ["OK duplicate\nOK withdrawn", "OK withdrawn\nOK withdrawn"]
+    expect worker_charges("acme", "2026-11") == [lost_stop]
+    expect send("staff", "RETIRE bolt") == "OK duplicate"
+  })
+}
+
+test "whatever fails, a list that's sent again leaves its charge" {
+  with_server(() => {
+    retire_with_two_stops()
+    list = "WITHDRAW acme e2 x\nWITHDRAW acme e3 x"
+    reply = simulate(() => send("staff", list))
+    again = send("staff", list)
+    expect again.count("OK duplicate") >= reply.count("OK withdrawn")
+
+    power_loss()
+    start([])
+    expect worker_charges("acme", "2026-11") == [lost_stop]
+  })
+}

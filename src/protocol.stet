@@ -1,12 +1,12 @@
 // Parses a line into a request. README.md lists the commands.
 import time { YearMonth }
 import ./calendar { EventTime, Second }
-import ./events { Action, Event, Meter, Name, Report, Units }
+import ./events { Action, Event, Meter, Name, Report, Retraction, Units }
 import ./rejection { Rejection }
 
 pub type Request =
   | report(Report)
-  | withdraw(customer: Name, id: Name, reason: Name)
+  | withdraw(Retraction)
   | retire(customer: Name)
   | close(YearMonth)
   | suspects(cutoff: Second)
@@ -24,8 +24,11 @@ pub fn parse(line: [u8]) -> Request {
     ["START", _, _, _, _, _, units] => :report(parse_report(words, :start(parse_units(units))))
     ["RESIZE", _, _, _, _, _, units] => :report(parse_report(words, :resize(parse_units(units))))
     ["STOP", _, _, _, _, _] => :report(parse_report(words, :stop))
-    ["WITHDRAW", customer, id, reason] =>
-      :withdraw(parse_name(customer), parse_name(id), parse_name(reason))
+    ["WITHDRAW", customer, id, reason] => :withdraw(Retraction {
+      customer: parse_name(customer),
+      id: parse_name(id),
+      reason: parse_name(reason),
+    })
     ["RETIRE", customer] => :retire(parse_name(customer))
     ["CLOSE", month] => :close(parse_month(month))
     ["STATEMENT", customer, month] => :query(:statement(parse_name(customer), parse_month(month)))

@@ -9,6 +9,8 @@ import ./peaks { Gauge }
 // Returns the position of the first of `ids` whose withdrawal changes a month's quantity, from
 // `first` on. `reports` are one customer's, who has no unit in use from `open` on.
 pub fn first_change(reports: [Report], ids: [Name], first: YearMonth, open: YearMonth) -> Size? {
+  claim if result is some(position) { position < ids.size }
+
   if ids.is_empty() { return none }
 
   var timelines = Map<Resource, Timeline>()
@@ -42,6 +44,8 @@ data Step { position: Size, event: Event, left: Tally }
 
 // Returns a step for each of `ids` that's among the reports, and adds its resource's timeline.
 fn plan(reports: [Report], ids: [Name], edit timelines: Map<Resource, Timeline>) -> List<Step> {
+  claim every step in result { step.position < ids.size }
+
   var positions = Map<Name, Size>()
   for position, id in reverse ids { positions[id] = position }
 

@@ -1,5 +1,5 @@
 // The stored data.
-part state_rules, state_basis, state_marks, state_retirement
+part state_rules, state_basis, state_marks, state_retirement, state_withdrawals
 
 import time { YearMonth }
 import server/saved_state
@@ -8,8 +8,9 @@ import ./billing { Charge }
 import ./books { Books }
 import ./calendar { Second }
 import ./customers { Customer }
-import ./events { Event, Meter, Name, Report, Withdrawal }
+import ./events { Event, Meter, Name, Report, Retraction, Withdrawal }
 import ./lifetimes
+import ./rehearsal
 import ./rejection { Rejection }
 import ./statements { Basis, Statement, Withdrawn }
 
@@ -168,68 +169,6 @@ spec fn adds_to_open_month(before: State, after: State) -> Bool {
 }
 
 pub fn State.arrival(self, customer: Name, id: Name) -> Arrival? { @events.get((customer, id)) }
-
-// ## Withdrawals
-
-pub type WithdrawalReceipt = withdrawn | duplicate
-
-// Returns none if the customer is retired, unless it's given an up-to-date review of them without
-// this event. They come back if that leaves anything to bill, which would otherwise be lost.
-pub fn State.withdraw(
-  edit self,
-  customer: Name,
-  id: Name,
-  staff: Str,
-  reason: Name,
-  review: Review? = none,
-) -> WithdrawalReceipt? {
-  spec was_retired = (old self).is_retired(customer)
-  spec is_fresh = review is some(given) and (old self).is_current(given.subject, customer, id)
-
-  // Any event can be withdrawn, once. A repeat or a refusal changes nothing.
-  claim fails == ((old @events).row((customer, id)) is none)
-  claim if succeeds {
-    (result == :duplicate) == ((old @withdrawals).row((customer, id)) is not none)
-  }
-
-  claim if succeeds and result != :duplicate { (result is none) == (was_retired and not is_fresh) }
-  claim if fails or result != :withdrawn { identical(self, old self) }
-
-  // It's saved with who asked, why, and the month that's open.
-  claim if succeeds and result == :withdrawn {
-    @withdrawals.row((customer, id)) is some(saved)
-      and saved.staff == staff
-      and saved.reason == reason
-      and saved.open_month == @saved_books?.open
-  }
-
-  // Its customer stays retired just if the review found nothing to bill.
-  claim if succeeds and result == :withdrawn {
-    @is_retired(customer) == (was_retired and review?.is_billed == true)
-  }
-
-  // Nothing else changes.
-  claim @withdrawals.differs_only_at(old @withdrawals, (customer, id))
-  claim identical(self, State { ..old self, withdrawals: @withdrawals, customers: @customers })
-  claim @customers.differs_only_at(old @customers, customer)
-  claim if @is_retired(customer) == was_retired { identical(@customers, old @customers) }
-
-  key = (customer, id)
-  if not @events.has(key) { fail Rejection.missing }
-  if @withdrawals.has(key) { return :duplicate }
-  if @is_retired(customer) {
-    found = try review
-    if found.subject != @subject(customer, id) { return none }
-    if not found.is_billed { @bring_back(customer) }
-  }
-
-  @withdrawals.insert(key, Withdrawal { open_month: @books().open, staff, reason })
-  :withdrawn
-}
-
-pub fn State.withdrawal(self, customer: Name, id: Name) -> Withdrawal? {
-  @withdrawals.get((customer, id))
-}
 
 // ## Statements
 

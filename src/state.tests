@@ -106,6 +106,8 @@ test "a new event brings its customer back, and can't be saved without that" {
     == [true, false, true]
 }
 
+fn typo(id: Name) -> Retraction { Retraction { customer: "acme", id, reason: "typo" } }
+
 fn withdrawn_in(open_month: YearMonth) -> Withdrawal {
   Withdrawal { open_month, staff: "ann", reason: "typo" }
 }
@@ -122,8 +124,8 @@ test "a new withdrawal counts from the open month, and is of a saved event" {
 
 test "a withdrawal can't be changed or removed, and nor can its event" {
   var before = in_november()
-  expect before.withdraw("acme", "e1", "ann", "typo") == :withdrawn
-  expect before.withdraw("acme", "e1", "bob", "other") == :duplicate
+  expect before.withdraw(typo("e1"), "ann") == :withdrawn
+  expect before.withdraw(Retraction { ..typo("e1"), reason: "other" }, "bob") == :duplicate
   expect before.withdrawal("acme", "e1") == withdrawn_in(november)
 
   other = Withdrawal { ..withdrawn_in(november), staff: "bob" }
@@ -204,7 +206,7 @@ test "events that were saved without a position come first, by month and then by
 
   _ = state.record(Report { customer: "acme", id: "a", event: stop })
   state.begin_closing(november, calendar.period_of(november).until)
-  for id in ["a", "b", "c", "z"] { _ = state.withdraw("acme", id, "ann", "typo") }
+  for id in ["a", "b", "c", "z"] { _ = state.withdraw(typo(id), "ann") }
 
   expect state.newly_withdrawn("acme", december).map(each => each.report.id) == ["z", "b", "c", "a"]
 }
@@ -247,16 +249,16 @@ const stop_web = "STOP acme e2 workers web 2026-11-01T00:00:00Z"
 
 test "usage counts as billed from when its month begins to close" {
   var state = state_after([start_web, stop_web])
-  expect not state.review("acme", none, helpers.now).is_billed
+  expect not state.review("acme", [], helpers.now).is_billed
   state.begin_closing(october, helpers.now)
-  expect state.review("acme", none, helpers.now).is_billed
+  expect state.review("acme", [], helpers.now).is_billed
   expect helpers.send(edit state, "CLOSE 2026-10") == "OK closed"
-  expect state.review("acme", none, helpers.now).is_billed
+  expect state.review("acme", [], helpers.now).is_billed
 }
 
 test "a review can leave out an event that's about to be withdrawn" {
   id: Name = each("e1", "e2")
-  review = state_after([start_web, stop_web, "CLOSE 2026-10"]).review("acme", id, helpers.now)
+  review = state_after([start_web, stop_web, "CLOSE 2026-10"]).review("acme", [id], helpers.now)
   expect not review.is_billed
   expect review.is_running == (id == "e2")
 }
@@ -271,16 +273,21 @@ test "a withdrawal brings a retired customer back just if it leaves something to
   expect state.is_retired("acme") == (id == "e3")
 }
 
+fn reviews_of(state: State, without: [Name]) -> Map<Name, Review> {
+  Map.of_pairs([(Name("acme"), state.review("acme", without, helpers.now))])
+}
+
 test "a withdrawal doesn't trust a review of another event, or from before another withdrawal" {
   // Either stop can go, but not both.
   var state = state_after([start_web, stop_web, stop_web.replace("e2", "e3"), "CLOSE 2026-10"])
   state.customers.put("acme", Customer { since: october, retired_from: november })
-  first = state.review("acme", "e2", helpers.now)
-  second = state.review("acme", "e3", helpers.now)
+  first = reviews_of(state, ["e2"])
+  second = reviews_of(state, ["e3"])
 
-  expect state.withdraw("acme", "e1", "ann", "x", first) is none
-  expect state.withdraw("acme", "e2", "ann", "x", first) == :withdrawn
-  expect state.withdraw("acme", "e3", "ann", "x", second) is none
+  expect state.withdraw_all([typo("e1")], "ann", first) is :needs_reviews(_)
+  expect state.withdraw_all([typo("e2"), typo("e3")], "ann", first) is :needs_reviews(_)
+  expect state.withdraw_all([typo("e2")], "ann", first) == :done([:withdrawn])
+  expect state.withdraw_all([typo("e3")], "ann", second) is :needs_reviews(_)
   expect state.is_retired("acme") and state.withdrawal("acme", "e3") is none
 }
 
@@ -291,7 +298,7 @@ test "a review can't retire a customer once they've had another event or withdra
     ("START acme2 e3 seats ann 2026-10-15T00:00:00Z 1", false),
   )
   var state = state_after([start_web, stop_web, "CLOSE 2026-10"])
-  review = state.review("acme", none, helpers.now)
+  review = state.review("acme", [], helpers.now)
   expect helpers.send(edit state, line).starts_with("OK")
   if is_own {
     expect state.retire("acme", review) fails Rejection.active
@@ -304,7 +311,7 @@ test "a review can't retire a customer once they've had another event or withdra
 
 test "a close puts a review out of date, but doesn't make its customer count as in use" {
   var state = state_after([start_web, stop_web, "CLOSE 2026-10"])
-  review = state.review("acme", none, helpers.now)
+  review = state.review("acme", [], helpers.now)
   state.begin_closing(november, helpers.now)
   expect state.retire("acme", review) is none
   expect helpers.send(edit state, "RETIRE acme") == "OK retired"

@@ -7,6 +7,7 @@ part of state
 // What a customer's events come to. Only `State.review` makes one.
 pub type Review {
   subject: Subject,
+  left_out: Size,    // How many of the subject's withdrawals it's judged after.
   is_running: Bool,  // A resource of any size runs at present, or will.
   is_billed: Bool,   // No statement from the open month on would charge or credit anything.
 }
@@ -14,13 +15,13 @@ pub type Review {
 // What was reviewed. Events and withdrawals are only ever added, so their counts show any change.
 data Subject {
   customer: Name,
-  without: Name?,  // An event that was left out, since it's about to be withdrawn.
+  without: List<Name>,  // Events that are about to be withdrawn, in that order.
   open: YearMonth,
   event_count: Int,
   withdrawal_count: Int,
 }
 
-fn State.subject(self, customer: Name, without: Name?) -> Subject {
+fn State.subject(self, customer: Name, without: [Name]) -> Subject {
   claim @is_current(result, customer, without)
   claim every other: Subject {
     if @is_current(other, customer, without) { other == result }
@@ -35,7 +36,7 @@ fn State.subject(self, customer: Name, without: Name?) -> Subject {
   }
 }
 
-spec fn State.is_current(self, subject: Subject, customer: Name, without: Name?) -> Bool {
+spec fn State.is_current(self, subject: Subject, customer: Name, without: [Name]) -> Bool {
   subject.customer == customer
     and subject.without == without
     and subject.open == @saved_books?.open
@@ -43,8 +44,14 @@ spec fn State.is_current(self, subject: Subject, customer: Name, without: Name?)
     and subject.withdrawal_count == @withdrawals.count_in(:under(customer))
 }
 
-pub fn State.review(self, customer: Name, without: Name?, now: Second) -> Review {
+// Reviews a customer as they'd be after some withdrawals. It stops at the first that leaves
+// something to bill, since that brings them back even if a later one takes it away again.
+pub fn State.review(self, customer: Name, without: [Name], now: Second) -> Review {
   claim @is_current(result.subject, customer, without)
+
+  // It only stops short at a withdrawal that does leave something to bill.
+  claim result.left_out == without.size
+    or (0 < result.left_out < without.size and not result.is_billed)
 
   // It's judged on all of the customer's other events that stand, and all of their fixed charges.
   claim any standing: List<Report> {
@@ -52,16 +59,81 @@ pub fn State.review(self, customer: Name, without: Name?, now: Second) -> Review
       @saved_books is some(saved)
         and @are_events_of(customer, saved.open, standing)
         and @are_fixed_charges(customer, fixed)
-        and result.describes(standing.filter(report => report.id != without), fixed, saved, now)
+        and result.describes(
+          other_than(standing, without.first_items(result.left_out)),
+          fixed,
+          saved,
+          now,
+        )
     }
   }
 
   // The charges may have to be worked out, so they're read last.
   books = @books()
   subject = @subject(customer, without)
-  var reports = @standing_reports(customer)
-  reports.retain(report => report.id != without)
+  reports = @standing_reports(customer)
   charged = @fixed_charges(customer)
+  judge_in_turn(subject, reports, charged, books, now)
+}
+
+// The rehearsal only proposes where to stop, and the history is then measured in full.
+fn judge_in_turn(
+  subject: Subject,
+  take reports: List<Report>,
+  charged: [Charge],
+  books: Books,
+  now: Second,
+) -> Review {
+  claim result.subject == subject
+  claim result.left_out == subject.without.size
+    or (0 < result.left_out < subject.without.size and not result.is_billed)
+  claim result.describes(
+    other_than(old reports, subject.without.first_items(result.left_out)),
+    charged,
+    books,
+    now,
+  )
+
+  ids = subject.without
+  all_but_last = ids.first_items(max(ids.size - 1, 0))
+  if rehearsal.first_change(reports, all_but_last, books.first, books.open) is some(position) {
+    prove position < all_but_last.size
+    early = judge(
+      subject,
+      position + 1,
+      leave_out(reports, ids.first_items(position + 1)),
+      charged,
+      books,
+      now,
+    )
+    if not early.is_billed { return early }
+  }
+
+  judge(subject, ids.size, leave_out(reports, ids), charged, books, now)
+}
+
+spec fn other_than(reports: [Report], ids: [Name]) -> [Report] {
+  reports.filter(report => not ids.has(report.id))
+}
+
+fn leave_out(take reports: List<Report>, ids: [Name]) -> List<Report> {
+  claim result == other_than(old reports, ids)
+
+  gone = Set.of(ids)
+  reports.retain(report => not gone.has(report.id))
+  reports
+}
+
+fn judge(
+  subject: Subject,
+  left_out: Size,
+  reports: [Report],
+  charged: [Charge],
+  books: Books,
+  now: Second,
+) -> Review {
+  claim result.subject == subject and result.left_out == left_out
+  claim result.describes(reports, charged, books, now)
 
   var is_running = false, is_billed = true
   for meter in Meter.all {
@@ -72,7 +144,7 @@ pub fn State.review(self, customer: Name, without: Name?, now: Second) -> Review
     }
   }
 
-  Review { subject, is_running, is_billed }
+  Review { subject, left_out, is_running, is_billed }
 }
 
 spec fn Review.describes(
@@ -132,7 +204,7 @@ pub fn State.retire(edit self, customer: Name, review: Review?) -> RetirementRec
       or not given.is_billed
       or given.subject.event_count != (old @events).count_in(:under(customer))
       or given.subject.withdrawal_count != (old @withdrawals).count_in(:under(customer)))
-  spec is_fresh = review is some(given) and (old self).is_current(given.subject, customer, none)
+  spec is_fresh = review is some(given) and (old self).is_current(given.subject, customer, [])
 
   claim match was {
     none => fails Rejection.missing
@@ -144,7 +216,7 @@ pub fn State.retire(edit self, customer: Name, review: Review?) -> RetirementRec
   // Only a close can make it ask for a second review, so no sender can keep staff waiting.
   claim if succeeds and result is none and review is some(given) {
     given.subject.customer != customer
-      or given.subject.without is not none
+      or not given.subject.without.is_empty()
       or given.subject.open != @saved_books?.open
   }
 
@@ -164,7 +236,7 @@ pub fn State.retire(edit self, customer: Name, review: Review?) -> RetirementRec
   if known.is_retired() { return :duplicate }
 
   found = try review
-  current = @subject(customer, none)
+  current = @subject(customer, [])
   has_changed = found.subject.event_count != current.event_count
     or found.subject.withdrawal_count != current.withdrawal_count
   if found.is_running or not found.is_billed or has_changed { fail Rejection.active }
@@ -176,5 +248,31 @@ pub fn State.retire(edit self, customer: Name, review: Review?) -> RetirementRec
 fn State.bring_back(edit self, customer: Name) {
   if @customers.get(customer) is some(known) and known.is_retired() {
     @customers.put(customer, known.brought_back(@books().open))
+  }
+}
+
+fn State.bring_back_all(edit self, customers: [Name]) {
+  claim adds_to_open_month(old self, self)
+  claim identical(self, State { ..old self, customers: @customers })
+  claim every name: Name {
+    if customers.has(name) {
+      @customers.row(name)?.is_retired() != true
+    } else {
+      @customers.row(name) == (old @customers).row(name)
+    }
+  }
+
+  for done, customer in customers {
+    invariant adds_to_open_month(old self, self)
+    invariant identical(self, State { ..old self, customers: @customers })
+    invariant every name: Name {
+      if customers[..done].has(name) {
+        @customers.row(name)?.is_retired() != true
+      } else {
+        @customers.row(name) == (old @customers).row(name)
+      }
+    }
+
+    @bring_back(customer)
   }
 }

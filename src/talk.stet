@@ -1,21 +1,25 @@
 // Handles one connection. A write gets its reply only once it's safely on disk.
 import error
 import net
+import tasks
 import server/listener
 import server/rules
 import server/saved_state
 import ./access { Caller, Tokens }
 import ./closing
-import ./events { Name, Report }
-import ./protocol
+import ./events { Name, Report, Retraction }
+import ./protocol { Request }
 import ./queries
 import ./rejection { Rejection }
 import ./snapshots { latest }
-import ./state { database, Review }
+import ./state { database, Review, WithdrawalReceipt }
 import ./suspect_list
 
 const max_line_size = 1_024
 const max_reports_per_change = 1_000
+
+// A retired customer's whole history is read once for each of these, so they're larger.
+const max_withdrawals_per_change = 10_000
 
 // How many bytes of requests a client may send before it reads their replies.
 const max_backlog_size = 256 << 20
@@ -84,14 +88,14 @@ fn respond(edit connection: listener.Connection, caller: Caller, line: [u8]) -> 
   claim never uses saved_state.Database.change except [record, withdraw, retire, closing.close]
 
   // A withdrawal is made in the caller's own name.
-  claim before withdraw(_, _, staff, _) { staff == caller.name }
+  claim before withdraw(_, staff) { staff == caller.name }
 
   request = protocol.parse(line)
   if not access.may(caller.role, request) { fail Rejection.denied }
 
   match request {
     :report(report) => record([report] + take_waiting_reports(edit connection))
-    :withdraw(customer, id, reason) => withdraw(customer, id, caller.name, reason)
+    :withdraw(first) => withdraw([first] + take_waiting_withdrawals(edit connection), caller.name)
     :retire(customer) => retire(customer)
     :close(month) => {
       closing.close(month)
@@ -107,14 +111,37 @@ fn respond(edit connection: listener.Connection, caller: Caller, line: [u8]) -> 
 fn take_waiting_reports(edit connection: listener.Connection) -> List<Report> {
   var reports = List<Report>()
   while reports.size + 1 < max_reports_per_change {
-    end = connection.buffered().first_items(max_line_size).find('\n') else break
-    request = protocol.parse(connection.buffered()[..end]) catch _ { break }
-    :report(report) = request else break
+    some((:report(report), size)) = peek_request(connection) else break
     reports.push(report)
-    connection.skip(end + 1)
+    connection.skip(size)
   }
 
   reports
+}
+
+// The same for withdrawals, including those that have arrived but don't fit in one read.
+fn take_waiting_withdrawals(edit connection: listener.Connection) -> List<Retraction> {
+  var list = List<Retraction>()
+  while list.size + 1 < max_withdrawals_per_change {
+    if connection.buffered_size() < max_line_size and not connection.buffered().has('\n') {
+      // A lone withdrawal doesn't wait. If the connection has ended, the next read finds that too.
+      if list.is_empty() { break }
+      tasks.limit_waits(1ms, () => connection.fill_buffer()) catch _ { break }
+      continue
+    }
+
+    some((:withdraw(retraction), size)) = peek_request(connection) else break
+    list.push(retraction)
+    connection.skip(size)
+  }
+
+  list
+}
+
+// Returns the next request and the size of its line, if all of that has been read and is valid.
+fn peek_request(connection: listener.Connection) -> (Request, Int)? {
+  end = try connection.buffered().first_items(max_line_size).find('\n')
+  (protocol.parse(connection.buffered()[..end]) catch _ { return none }, end + 1)
 }
 
 // Returns a line for each report.
@@ -132,39 +159,40 @@ fn record(reports: [Report]) -> Text {
   replies
 }
 
-fn withdraw(customer: Name, id: Name, staff: Str, reason: Name) -> Text {
-  receipt = with_review(
-    customer,
-    id,
-    review => database.change(
-      rules.no_caller(),
-      (state, _) => state.withdraw(customer, id, staff, reason, review),
-    ),
-  )
-  "OK {receipt.name}\n"
+// Returns a line for each withdrawal. Nothing waits for a review, so another request may put one
+// out of date, and then it's made again.
+fn withdraw(list: [Retraction], staff: Str) -> Text {
+  var reviews = Map<Name, Review>()
+  loop {
+    outcome =
+      database.change(rules.no_caller(), (state, _) => state.withdraw_all(list, staff, reviews))
+    match outcome {
+      :done(receipts) => return receipts.map(receipt => withdrawal_reply(receipt)).join("")
+      :needs_reviews(due) => for customer, ids in due {
+        reviews[customer] = review_of(customer, ids)
+      }
+    }
+  }
 }
 
+table withdrawal_reply(receipt: WithdrawalReceipt) -> Str {
+  :withdrawn => "OK withdrawn\n"
+  :duplicate => "OK duplicate\n"
+  :missing   => "ERR missing\n"
+}
+
+// Tries with no review, which is enough for a stranger or a repeat, and then with a new one.
 fn retire(customer: Name) -> Text {
-  receipt = with_review(
-    customer,
-    none,
-    review => database.change(rules.no_caller(), (state, _) => state.retire(customer, review)),
-  )
-  "OK {receipt.name}\n"
-}
-
-// Tries a change with no review of the customer, and then with a new one for as long as it returns
-// none. Nothing waits for a review, so another request may put it out of date.
-fn with_review<T: Copy + Owned, E>(
-  customer: Name,
-  without: Name?,
-  change: fn(Review?) -> T? fails E,
-) -> T {
   var review: Review? = none
   loop {
-    if change(review) is some(receipt) { return receipt }
-    review = snapshots.read(latest, (state, now) => state.review(customer, without, now))
+    receipt = database.change(rules.no_caller(), (state, _) => state.retire(customer, review))
+    if receipt is some(done) { return "OK {done.name}\n" }
+    review = review_of(customer, [])
   }
+}
+
+fn review_of(customer: Name, without: [Name]) -> Review {
+  snapshots.read(latest, (state, now) => state.review(customer, without, now))
 }
 
 pub fn send_goodbye(socket: net.Conn, reason: listener.EndReason) {
