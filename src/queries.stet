@@ -47,8 +47,7 @@ fn statement(state: State, customer: Name, month: YearMonth, now: Second) -> Tex
   listing("draft", state.draw_up(customer, month, draft_horizon(state, month, now)).text)
 }
 
-// Lists every customer's charges for a month, without their traces. Each customer's are from a
-// moment of their own.
+// Lists every customer's charges for a month, without their traces.
 fn totals(source: fn() -> Snapshot, month: YearMonth) -> Text {
   (books, customers) = snapshots.read(source, (state, now) => {
     if month < state.books().first { fail Rejection.missing }
@@ -56,33 +55,45 @@ fn totals(source: fn() -> Snapshot, month: YearMonth) -> Text {
     (state.books(), state.customers_in(month))
   })
 
+  if books.is_closed(month) {
+    return listing(
+      "closed",
+      snapshots.read(source, (state, _) => closed_lines(state, customers, month)),
+    )
+  }
+
+  // Each customer's draft is from a moment of its own.
   var text = ""
   for customer in customers {
-    charges = snapshots.read(source, (state, now) => charges_of(state, customer, month, books, now))
-    for charge in charges { text.add(statements.charge_line(customer, month, charge)) }
+    text.add(snapshots.read(source, (state, now) => {
+      // A close moves adjustments to another month, so drafts from each side of one don't agree.
+      if state.books() != books { fail Rejection.closing }
+      draft_lines(state, customer, month, now)
+    }))
   }
 
-  listing(if books.is_closed(month) { "closed" } else { "draft" }, text)
+  listing("draft", text)
 }
 
-// `began` is the books as they were when the totals were asked for.
-fn charges_of(
-  state: State,
-  customer: Name,
-  month: YearMonth,
-  began: Books,
-  now: Second,
-) -> List<Charge> {
-  if began.is_closed(month) {
-    return state.summary(customer, month)?.charges else panic("a close saves every statement")
+fn closed_lines(state: State, customers: [Name], month: YearMonth) -> Text {
+  var text = ""
+  for customer in customers {
+    summary = state.summary(customer, month) else panic("a close saves every statement")
+    text.add(charge_lines(customer, month, summary.charges))
   }
 
-  // A close moves adjustments to another month, so drafts from each side of one don't go together.
-  if state.books() != began { fail Rejection.closing }
+  text
+}
 
-  // They may have been retired since.
-  if not state.has_statement(customer, month) { return [] }
-  state.draw_up(customer, month, draft_horizon(state, month, now)).charges
+// A customer who has been retired since the totals began has none.
+fn draft_lines(state: State, customer: Name, month: YearMonth, now: Second) -> Text {
+  if not state.has_statement(customer, month) { return "" }
+  draft = state.draw_up(customer, month, draft_horizon(state, month, now))
+  charge_lines(customer, month, draft.charges)
+}
+
+fn charge_lines(customer: Name, month: YearMonth, charges: [Charge]) -> Text {
+  charges.map(charge => statements.charge_line(customer, month, charge)).join("")
 }
 
 // Returns how far a month's drafts count.

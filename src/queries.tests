@@ -122,12 +122,11 @@ test "each customer's draft totals are right for some moment, whatever changes m
 
 test "a close that comes during the totals spoils a draft, but not a closed month's" {
   var state = state_after([start_acme, start_bolt, "CLOSE 2026-10"])
-  number = each(1, 2)
-  expect totals_while(copy state, october, number, ["CLOSE 2026-11"])
+  expect totals_while(copy state, october, 1, ["CLOSE 2026-11"])
     == send(edit state, "TOTALS 2026-10")
 
   month = YearMonth { year: 2026, month: each(11, 12) }
-  expect totals_while(state, month, number, ["CLOSE 2026-11"]) fails Rejection.closing
+  expect totals_while(state, month, each(1, 2), ["CLOSE 2026-11"]) fails Rejection.closing
 }
 
 test "an event can be looked up, with the month that was open when it came" {

@@ -1,8 +1,8 @@
 // Reads the stored data while reports keep changing it.
 //
 // The store drops an old snapshot that goes unread for a minute, or for a second while it's merging
-// files, and now and then one that's still being read. So a snapshot is used for one customer at
-// most, and all of their rows are read before any long work on them.
+// files, and now and then one that's still being read. So a snapshot is used for one customer's
+// history at most, and all of its rows are read before any long work on them.
 import backoff
 import error
 import server/marks
