@@ -15,7 +15,8 @@ None.
 9. An acknowledged withdrawal is never lost, altered or undone, and its event stays on record as it was reported.
 10. No withdrawal, retirement or return changes the statements or totals of a month that has begun to close.
 11. Retiring a customer changes nothing for any other customer.
-12. An acknowledged retirement survives a crash, and no report is refused or lost because of one.
+12. An acknowledged retirement survives a crash, and no charge or credit is lost across one.
+13. No report is refused or lost because of what staff ask.
 
 ## Other rules
 ### Settled by the owner
@@ -35,7 +36,7 @@ None.
 - A withdrawn event keeps its id, and its customer keeps getting statements until they're retired, even if they're all zeros.
 - `by=` gives the name that the token had at the withdrawal, just as it's written there. It may have spaces, or letters outside ASCII.
 - Suspects are judged on every event that's received and not withdrawn, whatever its date and whichever months are closed. A resource of size 0 is still running.
-- A list of suspects shows one moment, however long it takes to send.
+- A list of suspects shows one moment, however long it takes to send. `misdated` goes by the server's time at that moment.
 
 ### Retirement
 - A customer is in use while a resource of any size runs at the server's present time or will run later, even if its stop has been reported. They're also in use while the open month or a later one has usage or an adjustment for them, even adjustments that cancel out.
@@ -62,5 +63,6 @@ None.
 - Late events and withdrawals that leave a month's quantity as it was make no adjustment.
 - A month's hours are rounded half up to four places, and an adjustment's are the difference of two such totals.
 - Any reporter may report for any customer, and any member of staff may read any statement.
+- A read that the store gives up on is tried ten times before it gets `ERR down`, which takes most of a minute.
 - A connection that's silent for ten minutes is closed, and so is one that takes over 30 seconds to send a line.
 - A client is cut off if its replies have backed up and it reads none: a reporter after ten minutes, and staff after one.

@@ -43,7 +43,7 @@ A request is one line of words, of up to 1,024 bytes. A client may send up to 25
 |-|-|
 | `CLOSE month` | `OK closed`, once every statement is on disk. Months close in order, after they've ended |
 | `STATEMENT customer month` | `OK n closed` or `OK n draft`, and n lines |
-| `TOTALS month` | The same, with every customer's quantities and no traces. In a draft, each customer's lines are right for some moment during the request, but not all for the same one. It may get `ERR closing` if a close begins meanwhile |
+| `TOTALS month` | The same, with every customer's quantities and no traces. In a draft, each customer's lines are right for some moment during the request, though it needn't be the same moment for all. A draft may get `ERR closing` if a close begins meanwhile |
 | `EVENT customer id` | `OK`, the month that was open when the event arrived, and its report. If it's withdrawn, then also `withdrawn=month by=name reason=reason`, with the month that was open at the withdrawal and the name on that member of staff's token |
 | `WITHDRAW customer id reason` | `OK withdrawn`, once that's on disk. `OK duplicate` if it was already, and nothing changes. `ERR missing` if there's no such event |
 | `RETIRE customer` | `OK retired`, once that's on disk. `OK duplicate` if they were already. `ERR missing` if no event of theirs was ever recorded. `ERR active` if they're still in use |
@@ -130,20 +130,21 @@ Given those checks, it's proved that a closed month has a whole statement for ev
 - **That spans follow the other rules in NOTES.md,** including that a started resource has any, their sizes, and where they end. Spans are compared with a slow model of timely delivery, which has two customers, parts of hours, the seconds around each month's end, and events, withdrawals and retirements that come during a close. Another test shows that a resource's spans don't overlap, and that later events leave earlier spans alone.
 - **That a statement's text, its traces and `TOTALS` agree with its charges,** and that `STATEMENT` and `TOTALS` answer for just that month's customers. The model checks those too. Which `withdrawn` lines an adjustment has, and their order, are only tested.
 - **That a batch of reports treats a repeat as one report does:** it gets `OK duplicate` and not `OK recorded`, and neither a duplicate nor a conflict brings a retired customer back.
-- **Which events are suspects, their kinds and their order,** and that the events' positions tell which had come by then. Those are compared with a slow model, on generated events and on every four events of one resource in three seconds. Another test shows that a resource is `unstopped` just if it would be billed forever.
+- **Which events are suspects, their kinds and their order,** and that the events' positions tell which had come when a list was asked for. Suspects are compared with a slow model, on generated events and on every four events of one resource in three seconds. Other tests show that a resource is `unstopped` just if it would be billed forever, that no date outside the bounds goes unlisted, and that nobody is billed above their real size unless that second has a suspect.
 - **That no charge or credit is lost across a retirement.** A review and the change that acts on it are separate steps, and it's only tested that the same numbers of events and withdrawals mean that nothing came between them. It's also only tested that a review measures what later statements would. The model checks each reply to `RETIRE`, who has each month's statements, and that they still add up.
 - **That a list of withdrawals brings a customer back for something to bill that a later one in the list takes away.** Finding the first that changes a quantity is compared with measuring the whole history after each, and whole lists are compared with the same withdrawals sent singly.
+- **That staff are answered on a busy server.** The store drops snapshots that are held too long, and slow/busy.py makes it do that during each long request. It takes three minutes, so the gate doesn't run it.
 - **That a close saves what it drew up, under the right customer, and finishes.** It reads and saves in many steps, and the proofs see one at a time.
 - The months' dates, parsing, that a reply says what was done, that a withdrawal's name and reason get from its request to the store, that drafts, closes and reviews use the server's present time, that a wrong token is refused, races, and surviving crashes and power failures.
 
 ## Size
-A draft or a close reads each customer's whole history, one customer in memory at a time, while reports keep being accepted. On a four-core machine, test/run.py took in two million events at over 100,000 a second, and closed a month in 5 s and under 500 MB, with half of the events in one customer. Twelve million closed in 33 s. The close's last check holds reports up for 0.1 s with 20,000 customers, and for 3 s with a million.
+A draft or a close reads each customer's whole history, one customer in memory at a time, while reports keep being accepted. On a four-core machine, test/run.py took in two million events at over 100,000 a second, and closed a month in 5 s and under 500 MB, with half of the events in one customer. Twelve million closed in 33 s. With 7.5 million events over 30 months in one customer, and 20,000 reports a second coming for others, draft totals took about a minute, and three at once took three minutes and 11 GB. The close's last check holds reports up for 0.1 s with 20,000 customers, and for 3 s with a million.
 
-`SUSPECTS` also reads one customer at a time while reports keep being accepted, and takes up to twice as long as a draft of the totals. Its reply is sent as it's made: three million suspects among 20,000 customers, 460 MB of lines, took 8 s and 60 MB.
+`SUSPECTS` also reads one customer at a time while reports keep being accepted, and takes up to twice as long as a draft of the totals. It holds the id of every withdrawn event, but its reply is sent as it's made: three million suspects among 20,000 customers, 460 MB of lines, took 8 s and 60 MB.
 
-`RETIRE` reads the customer's whole history too, and so does a `WITHDRAW` for a retired customer. Reports keep being accepted meanwhile. With three million events in one customer, either took 3 to 6 s and under 1 GB, and a report waited 0.15 s at most. One connection retired 20,000 small customers in 12 s.
+`RETIRE` reads the customer's whole history too, and so does a `WITHDRAW` for a retired customer, once for each 10,000 in a list. Reports keep being accepted meanwhile. With three million events in one customer, either took 3 to 6 s and under 1 GB, and a report waited 0.15 s at most. One connection retired 20,000 small customers in 12 s. Withdrawing all of a customer's 8,000 events took 0.1 s, retired or not. For 200,000 it took 2 s, or 13 s if they were retired.
 
 Nothing is ever deleted, so the largest customer's history has to fit in memory, once for each draft, close, review or `SUSPECTS` that's running. Three million events in one customer took 2 GB. If it doesn't fit, that connection is reset. A close then stays unfinished, with no drafts for anyone, until it's repeated on a server with more memory. Reports are still accepted.
 
 ## The code
-In src/, **lifetimes** turns events into spans, **usage** measures those, **billing** makes charges of them, and **statements** writes those out. **suspects** judges one customer's events, and **suspect_list** sends everyone's. **state** has the stored tables, with their rules in **state_rules**, what a statement is drawn from in **state_basis**, and who can be retired in **state_retirement**. **customers** says in which months a customer has a statement. **books** says which months are closed, and **closing** closes one. **talk** handles a connection, with **access**, **protocol** and **queries**.
+In src/, **lifetimes** turns events into spans, **usage** measures those, **billing** makes charges of them, and **statements** writes those out. **suspects** judges one customer's events, and **suspect_list** sends everyone's. **state** has the stored tables, with their rules in **state_rules**, what a statement is drawn from in **state_basis**, what stood at an earlier moment in **state_marks**, withdrawals in **state_withdrawals**, and who can be retired in **state_retirement**. That uses **rehearsal** to try out a list of withdrawals, with **peaks** for the seats. Every read outside a change goes through **snapshots**. **customers** says in which months a customer has a statement. **books** says which months are closed, and **closing** closes one. **talk** handles a connection, with **access**, **protocol** and **queries**.

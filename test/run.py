@@ -3,7 +3,8 @@
 
 Half of the events belong to one customer, and the rest are spread over many. Four systems stream
 them in a random order, and a tenth of them only arrive after January has been closed. Then
-staff withdraw some starts, and find their stops among the suspects. Last, they retire everyone.
+staff withdraw some starts, and find their stops among the suspects. Last, they retire everyone,
+and withdraw long lists of events from customers who are retired.
 """
 import collections
 import os
