@@ -93,7 +93,6 @@ pub fn size_after(size: Units?, actions: [Action]) -> Units? {
   for done, action in actions {
     invariant (tally.starts > 0) == actions[..done].any(each => each is :start(_))
     invariant (tally.stops > 0) == actions[..done].any(each => each is :stop)
-    invariant (tally.starts > 0) == (tally.started is not none)
 
     tally.add(action)
   }

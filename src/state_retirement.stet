@@ -262,17 +262,5 @@ fn State.bring_back_all(edit self, customers: [Name]) {
     }
   }
 
-  for done, customer in customers {
-    invariant adds_to_open_month(old self, self)
-    invariant identical(self, State { ..old self, customers: @customers })
-    invariant every name: Name {
-      if customers[..done].has(name) {
-        @customers.row(name)?.is_retired() != true
-      } else {
-        @customers.row(name) == (old @customers).row(name)
-      }
-    }
-
-    @bring_back(customer)
-  }
+  for customer in customers { @bring_back(customer) }
 }

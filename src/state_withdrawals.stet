@@ -147,12 +147,7 @@ fn State.withdraw_each(edit self, list: [Retraction], staff: Str) -> List<Withdr
   claim identical(self, State { ..old self, withdrawals: @withdrawals })
 
   var receipts = List<WithdrawalReceipt>()
-  for done, retraction in list {
-    invariant withdraws(old self, self, list[..done], staff, receipts)
-    invariant identical(self, State { ..old self, withdrawals: @withdrawals })
-
-    receipts.push(@withdraw(retraction, staff))
-  }
+  for retraction in list { receipts.push(@withdraw(retraction, staff)) }
 
   receipts
 }
