@@ -48,23 +48,22 @@ fn quantities(reports: [Report], meter: Meter) -> List<i128> {
   [october, november, december].map(month => billing.used(spans, month, meter))
 }
 
-// Measures the whole history again after each withdrawal.
-fn slow_first_change(reports: [Report], ids: [Name], meter: Meter) -> Size? {
-  for position in 0..ids.size {
-    left = reports.filter(report => not ids[..position + 1].has(report.id))
-    if quantities(left, meter) != quantities(reports, meter) { return position }
+// Measures the whole history again after each withdrawal. Most lists soon change something, so this
+// then drops that withdrawal, and carries on with the list that's left.
+fn expect_like_slow(reports: [Report], ids: [Name], meter: Meter) {
+  before = quantities(reports, meter)
+  var harmless = List<Name>(), standing = copy reports
+  for done, id in ids {
+    left = standing.filter(report => report.id != id)
+    if quantities(left, meter) == before {
+      harmless.push(id)
+      standing = left
+    } else {
+      expect first_change(reports, harmless + ids[done..], october, december) == harmless.size
+    }
   }
 
-  none
-}
-
-// Most lists soon change something, so this drops that withdrawal and tries the rest again.
-fn expect_like_slow(reports: [Report], take ids: List<Name>, meter: Meter) {
-  loop {
-    expected = slow_first_change(reports, ids, meter)
-    expect first_change(reports, ids, october, december) == expected
-    _ = ids.remove(expected else return)
-  }
+  expect first_change(reports, harmless, october, december) is none
 }
 
 test "the first change is the one that measuring after each withdrawal finds" (
