@@ -269,6 +269,27 @@ test "a reporter can only report, and staff can't" {
   })
 }
 
+test "a malformed request is told what's wrong with it, even if its role would be denied" {
+  with_server(() => {
+    expect send("reporter", "WITHDRAW acme e1\nCLOSE 2026-13\nCLOSE 2026-10")
+      == "ERR args\nERR bad\nERR denied"
+    expect send("staff", "STOP acme e1 disks a 2026-10-01T00:00:00Z") == "ERR bad"
+    expect send("staff", "STOP acme e1 seats a 2026-10-01T00:00:00Z") == "ERR denied"
+  })
+}
+
+test "the server won't start with one token for both roles, and makes no data folder" {
+  settings = [
+    "REPORTER_TOKENS=fleet:shared-0123456789abcdef", "STAFF_TOKENS=ann:shared-0123456789abcdef",
+  ]
+  scenarios.run(main, autostart: false, settings: settings, () => {
+    result = scenarios.run_command("--listen 127.0.0.1:8090 --first-month 2026-10 --data fresh")
+    expect result.exit_code == 2
+    expect result.stderr.contains("REPORTER_TOKENS and STAFF_TOKENS can't share a token")
+    expect not scenarios.main_host().edit_disk(disk => disk.folders.has("fresh"))
+  })
+}
+
 test "each line of a stream gets its own reply, in order" {
   with_server(() => {
     stream = [
@@ -319,6 +340,17 @@ test "a report that's cut off by the end of its connection isn't recorded" {
     _ = write_bytes("cut", "{sign_in("reporter")}{stop_web}\n{start_web}", 1s)
     close("cut")
     expect send("reporter", "{stop_web}\n{start_web}0") == "OK duplicate\nOK recorded"
+  })
+}
+
+test "a line that isn't finished within 30 seconds closes the connection, and isn't recorded" {
+  with_server(() => {
+    _ = write_bytes("slow", sign_in("reporter"), 10s)
+    early = write_bytes("slow", "STOP acme e1 seats a 2026-10-01T00:00:00Z", 29s)
+    expect early.bytes().is_empty() and not early.is_closed()
+    late = write_bytes("slow", "", 2s)
+    expect late.bytes().is_empty() and late.is_closed()
+    expect send("staff", "EVENT acme e1") == "ERR missing"
   })
 }
 
@@ -903,5 +935,43 @@ test "whatever fails, a list that's sent again leaves its charge" {
     power_loss()
     start([])
     expect worker_charges("acme", "2026-11") == [lost_stop]
+  })
+}
+
+test "a list that's too long for one change brings back the same customers as a short one" {
+  set_time_limit(120s)
+  with_server(() => {
+    at = "2026-10-01T00:00:00Z"
+    stray_ids = List.filled_by(9_999, n => "e{n}")
+    for (name, last_ids) in [("away", ["a", "b"]), ("back", ["b", "a"])] {
+      strays = List.filled_by(stray_ids.size, n => "STOP {name} e{n} workers job{n} {at}")
+      report_all(strays.map(line => line[..]))
+      report_all(["START {name} a workers w {at} 1", "STOP {name} b workers w {at}"])
+      expect send("staff", "RETIRE {name}") == "OK retired"
+
+      list = (stray_ids + last_ids.map(id => Text(id))[..]).map(id => "WITHDRAW {name} {id} x")
+      expect send("staff", list.join("\n")) == List.filled(10_001, "OK withdrawn").join("\n")
+    }
+
+    expect send("staff", "TOTALS 2026-10") == """
+      OK 2 draft
+      usage back 2026-10 workers hours=0.0000 seconds=0
+      usage back 2026-10 seats peak=0
+      """
+  })
+}
+
+test "a blank line in a list closes the connection, once the withdrawals before it are saved" {
+  with_server(() => {
+    stops = ["e1", "e2", "e3"].map(id => "STOP acme {id} seats a 2026-10-01T00:00:00Z")
+    report_all([stops[0], stops[1], stops[2]])
+    _ = write_bytes("list", sign_in("staff"), 10s)
+    reply =
+      write_bytes("list", "WITHDRAW acme e1 x\nWITHDRAW acme e2 x\n\nWITHDRAW acme e3 x\n", 10s)
+    expect reply.bytes() == "OK withdrawn\nOK withdrawn\nERR unknown\n"
+    expect reply.is_closed()
+    expect send("staff", "EVENT acme e2")
+      == "OK 2026-10 {stops[1]} withdrawn=2026-10 by=ann reason=x"
+    expect send("staff", "EVENT acme e3") == "OK 2026-10 {stops[2]}"
   })
 }

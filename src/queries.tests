@@ -209,6 +209,34 @@ test "an event that's withdrawn in the month that it came in appears in no state
   ]
 }
 
+test "a correction that leaves a quantity alone is on no statement, but a later credit cites it" {
+  var state = state_after([
+    "START acme e1 workers web 2026-10-01T00:00:00Z 1",
+    "STOP acme e2 workers web 2026-10-01T01:00:00Z",
+    "CLOSE 2026-10",
+    "WITHDRAW acme e1 wrong",
+    "WITHDRAW acme e2 wrong",
+    "START acme e3 workers db 2026-10-01T00:00:00Z 1",
+    "STOP acme e4 workers db 2026-10-01T01:00:00Z",
+    "CLOSE 2026-11",
+  ])
+  expect send(edit state, "STATEMENT acme 2026-11") == """
+    OK 2 closed
+    usage acme 2026-11 workers hours=0.0000 seconds=0
+    usage acme 2026-11 seats peak=0
+    """
+
+  expect send(edit state, "WITHDRAW acme e3 wrong") == "OK withdrawn"
+  expect send(edit state, "STATEMENT acme 2026-12") == """
+    OK 5 draft
+    adjustment acme 2026-10 workers hours=-1.0000 seconds=-3600 was=3600 now=0
+      withdrawn START acme e3 workers db 2026-10-01T00:00:00Z 1 by=ann reason=wrong
+      removed db size=1 from=2026-10-01T00:00:00Z until=2026-10-01T01:00:00Z seconds=3600 began=e3 ended=e4
+    usage acme 2026-12 workers hours=0.0000 seconds=0
+    usage acme 2026-12 seats peak=0
+    """
+}
+
 test "withdrawn lines follow the late ones, in the order that their events arrived" {
   var state = state_after([
     "RESIZE acme m workers web 2026-10-04T00:00:00Z 4",
@@ -419,4 +447,20 @@ test "a retired customer gets the credit for a withdrawal, and can then be retir
   expect charges(edit state, "TOTALS 2026-12")[0]
     == "adjustment acme 2026-10 workers hours=-6.0000 seconds=-21600 was=21600 now=0"
   expect send(edit state, "STATEMENT acme {each("2026-11", "2027-01")}") == "ERR missing"
+}
+
+test "a customer stays retired with a resource of size 0 left running, until that grows" {
+  start = "START z e1 workers w 2026-10-01T00:00:00Z 0"
+  var state =
+    state_after([start, "STOP z e2 workers w 2026-10-01T01:00:00Z", "RETIRE z", "WITHDRAW z e2 x"])
+  expect send(edit state, "RETIRE z") == "OK duplicate"
+  expect send(edit state, "TOTALS 2026-10") == "OK 0 draft"
+  expect send(edit state, "SUSPECTS 2026-11-01T00:00:00Z") == "OK 1 suspects\nunstopped {start}"
+
+  expect send(edit state, "RESIZE z e3 workers w 2026-10-31T23:00:00Z 2") == "OK recorded"
+  expect send(edit state, "TOTALS 2026-10") == """
+    OK 2 draft
+    usage z 2026-10 workers hours=2.0000 seconds=7200
+    usage z 2026-10 seats peak=0
+    """
 }
