@@ -1,5 +1,5 @@
 // The stored data.
-part state_rules, state_basis, state_marks, state_retirement, state_withdrawals
+part state_rules, state_basis, state_marks, state_review, state_retirement, state_withdrawals
 
 import time { YearMonth }
 import server/saved_state
@@ -170,7 +170,18 @@ spec fn adds_to_open_month(before: State, after: State) -> Bool {
 
 pub fn State.arrival(self, customer: Name, id: Name) -> Arrival? { @events.get((customer, id)) }
 
-// ## Statements
+// ## Customers
+
+pub fn State.is_retired(self, customer: Name) -> Bool {
+  @customers.get(customer) is some(known) and known.is_retired()
+}
+
+// A retired customer comes back for a new report, or a withdrawal that leaves something to bill.
+fn State.bring_back(edit self, customer: Name) {
+  if @customers.get(customer) is some(known) and known.is_retired() {
+    @customers.put(customer, known.brought_back(@books().open))
+  }
+}
 
 spec fn State.is_listed(self, customer: Name, month: YearMonth) -> Bool {
   known = @customers.row(customer) else return false
@@ -202,6 +213,8 @@ pub fn State.customers_in(self, month: YearMonth) -> List<Name> {
 
   @all_customers().filter(customer => @has_statement(customer, month))
 }
+
+// ## Statements
 
 // Saves parts of customers' statements for the month that's being closed. If two clients close it
 // at once, they save the same parts, and the slower one's are dropped once the month is closed.

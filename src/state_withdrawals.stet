@@ -161,6 +161,20 @@ fn State.withdraw(edit self, retraction: Retraction, staff: Str) -> WithdrawalRe
   :withdrawn
 }
 
+fn State.bring_back_all(edit self, customers: [Name]) {
+  claim adds_to_open_month(old self, self)
+  claim identical(self, State { ..old self, customers: @customers })
+  claim every name: Name {
+    if customers.has(name) {
+      @customers.row(name)?.is_retired() != true
+    } else {
+      @customers.row(name) == (old @customers).row(name)
+    }
+  }
+
+  for customer in customers { @bring_back(customer) }
+}
+
 pub fn State.withdrawal(self, customer: Name, id: Name) -> Withdrawal? {
   @withdrawals.get((customer, id))
 }
