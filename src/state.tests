@@ -249,18 +249,18 @@ const stop_web = "STOP acme e2 workers web 2026-11-01T00:00:00Z"
 
 test "usage counts as billed from when its month begins to close" {
   var state = state_after([start_web, stop_web])
-  expect not state.review("acme", [], helpers.now).is_billed
+  expect not state.review("acme", [], helpers.now).verdict.is_billed
   state.begin_closing(october, helpers.now)
-  expect state.review("acme", [], helpers.now).is_billed
+  expect state.review("acme", [], helpers.now).verdict.is_billed
   expect helpers.send(edit state, "CLOSE 2026-10") == "OK closed"
-  expect state.review("acme", [], helpers.now).is_billed
+  expect state.review("acme", [], helpers.now).verdict.is_billed
 }
 
 test "a review can leave out an event that's about to be withdrawn" {
   id: Name = each("e1", "e2")
   review = state_after([start_web, stop_web, "CLOSE 2026-10"]).review("acme", [id], helpers.now)
-  expect not review.is_billed
-  expect review.is_running == (id == "e2")
+  expect not review.verdict.is_billed
+  expect review.verdict.is_running == (id == "e2")
 }
 
 test "a withdrawal brings a retired customer back just if it leaves something to bill" {

@@ -8,8 +8,8 @@ pub type RetirementReceipt = retired | duplicate
 pub fn State.retire(edit self, customer: Name, review: Review?) -> RetirementReceipt? {
   spec was = (old @customers).row(customer)
   spec is_in_use = review is some(given)
-    and (given.is_running
-      or not given.is_billed
+    and (given.verdict.is_running
+      or not given.verdict.is_billed
       or given.subject.event_count != (old @events).count_in(:under(customer))
       or given.subject.withdrawal_count != (old @withdrawals).count_in(:under(customer)))
   spec is_fresh = review is some(given) and (old self).is_current(given.subject, customer, [])
@@ -47,7 +47,10 @@ pub fn State.retire(edit self, customer: Name, review: Review?) -> RetirementRec
   current = @subject(customer, [])
   has_changed = found.subject.event_count != current.event_count
     or found.subject.withdrawal_count != current.withdrawal_count
-  if found.is_running or not found.is_billed or has_changed { fail Rejection.active }
+  if found.verdict.is_running or not found.verdict.is_billed or has_changed {
+    fail Rejection.active
+  }
+
   if found.subject != current { return none }
   @customers.put(customer, known.retired(@books().open))
   :retired

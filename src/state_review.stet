@@ -5,10 +5,15 @@
 // change only acts on a review that's still up to date.
 part of state
 
-// What a customer's events come to. Only `State.review` makes one.
+// Only `State.review` makes one.
 pub type Review {
   subject: Subject,
-  left_out: Size,    // How many of the subject's withdrawals it's judged after.
+  left_out: Size,  // How many of the subject's withdrawals the verdict comes after.
+  verdict: Verdict,
+}
+
+// What a customer's events come to.
+data Verdict {
   is_running: Bool,  // A resource of any size runs at present, or will.
   is_billed: Bool,   // No statement from the open month on would charge or credit anything.
 }
@@ -52,7 +57,7 @@ pub fn State.review(self, customer: Name, without: [Name], now: Second) -> Revie
 
   // It only stops short at a withdrawal that does leave something to bill.
   claim result.left_out == without.size
-    or (0 < result.left_out < without.size and not result.is_billed)
+    or (0 < result.left_out < without.size and not result.verdict.is_billed)
 
   // It's judged on all of the customer's other events that stand, and all of their fixed charges.
   claim any standing: List<Report> {
@@ -60,7 +65,7 @@ pub fn State.review(self, customer: Name, without: [Name], now: Second) -> Revie
       @saved_books is some(saved)
         and @are_events_of(customer, saved.open, standing)
         and @are_fixed_charges(customer, fixed)
-        and result.describes(
+        and result.verdict.describes(
           other_than(standing, without.first_items(result.left_out)),
           fixed,
           saved,
@@ -74,43 +79,33 @@ pub fn State.review(self, customer: Name, without: [Name], now: Second) -> Revie
   subject = @subject(customer, without)
   reports = @standing_reports(customer)
   charged = @fixed_charges(customer)
-  judge_in_turn(subject, reports, charged, books, now)
+  (left_out, verdict) = judge_in_turn(reports, without, charged, books, now)
+  Review { subject, left_out, verdict }
 }
 
-// The rehearsal only proposes where to stop, and the history is then measured in full.
+// Leaves out `ids` in turn, up to the first that leaves something to bill. Returns how many it left
+// out, and the verdict then. The rehearsal only proposes where to stop, and the history is then
+// measured in full.
 fn judge_in_turn(
-  subject: Subject,
   take reports: List<Report>,
+  ids: [Name],
   charged: [Charge],
   books: Books,
   now: Second,
-) -> Review {
-  claim result.subject == subject
-  claim result.left_out == subject.without.size
-    or (0 < result.left_out < subject.without.size and not result.is_billed)
-  claim result.describes(
-    other_than(old reports, subject.without.first_items(result.left_out)),
-    charged,
-    books,
-    now,
-  )
+) -> (Size, Verdict) {
+  claim result.0 == ids.size or (0 < result.0 < ids.size and not result.1.is_billed)
+  claim result.1.describes(other_than(old reports, ids.first_items(result.0)), charged, books, now)
 
-  ids = subject.without
+  // The last id needn't be rehearsed, since what it leaves is measured at the end in any case. That
+  // spares a lone withdrawal the rehearsal, and saves measuring the same history twice.
   all_but_last = ids.first_items(max(ids.size - 1, 0))
   if rehearsal.first_change(reports, all_but_last, books.first, books.open) is some(position) {
     prove position < all_but_last.size
-    early = judge(
-      subject,
-      position + 1,
-      leave_out(reports, ids.first_items(position + 1)),
-      charged,
-      books,
-      now,
-    )
-    if not early.is_billed { return early }
+    early = judge(leave_out(reports, ids.first_items(position + 1)), charged, books, now)
+    if not early.is_billed { return (position + 1, early) }
   }
 
-  judge(subject, ids.size, leave_out(reports, ids), charged, books, now)
+  (ids.size, judge(leave_out(reports, ids), charged, books, now))
 }
 
 spec fn other_than(reports: [Report], ids: [Name]) -> [Report] {
@@ -125,15 +120,7 @@ fn leave_out(take reports: List<Report>, ids: [Name]) -> List<Report> {
   reports
 }
 
-fn judge(
-  subject: Subject,
-  left_out: Size,
-  reports: [Report],
-  charged: [Charge],
-  books: Books,
-  now: Second,
-) -> Review {
-  claim result.subject == subject and result.left_out == left_out
+fn judge(reports: [Report], charged: [Charge], books: Books, now: Second) -> Verdict {
   claim result.describes(reports, charged, books, now)
 
   var is_running = false, is_billed = true
@@ -145,10 +132,10 @@ fn judge(
     }
   }
 
-  Review { subject, left_out, is_running, is_billed }
+  Verdict { is_running, is_billed }
 }
 
-spec fn Review.describes(
+spec fn Verdict.describes(
   self,
   reports: [Report],
   fixed: [Charge],

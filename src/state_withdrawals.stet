@@ -24,7 +24,7 @@ pub fn State.withdraw_all(
   // A customer who needed a review comes back just if it found something to bill.
   claim every customer: Name {
     if result is :done(_) and not (old self).due_ids(customer, list).is_empty() {
-      @is_retired(customer) == (reviews.get(customer)?.is_billed == true)
+      @is_retired(customer) == (reviews.get(customer)?.verdict.is_billed == true)
     } else {
       @customers.row(customer) == (old @customers).row(customer)
     }
@@ -46,7 +46,7 @@ pub fn State.withdraw_all(
   if not unreviewed.is_empty() { return :needs_reviews(unreviewed) }
 
   receipts = @withdraw_each(list, staff)
-  @bring_back_all(due.keys().filter(customer => reviews.get(customer)?.is_billed != true))
+  @bring_back_all(due.keys().filter(customer => reviews.get(customer)?.verdict.is_billed != true))
   :done(receipts)
 }
 
