@@ -95,6 +95,24 @@ fn State.basis(self, customer: Name, month: YearMonth, horizon: Second) -> Basis
   // It has all of the charges on the customer's earlier statements, and no others.
   claim is_permutation(result.earlier, @charges_before(customer, month))
 
+  (reports, settled_count) = @counted_reports(customer, month)
+  withdrawn = @newly_withdrawn(customer, month)
+  earlier = @earlier_charges(customer, month)
+
+  // Adjustments go on the very next statement, so the drafts for later months have none.
+  since = if month == @books().unclosed { @books().first } else { month }
+  Basis { customer, month, since, horizon, reports, settled_count, withdrawn, earlier }
+}
+
+// Returns the customer's events that count on a month's statement, and how many of them came before
+// the previous close. Those are first.
+fn State.counted_reports(self, customer: Name, month: YearMonth) -> (List<Report>, Size) {
+  claim @are_events_of(customer, month, result.0)
+  claim result.1 <= result.0.size
+  claim every index, report in result.0 {
+    (index < result.1) == (@events.row((customer, report.id))?.open_month != month)
+  }
+
   withdrawn_ids = @ids_withdrawn_by(customer, month)
   var reports = List<Report>(), recent = List<Report>()
   for row in @events.all().under(customer) {
@@ -134,12 +152,7 @@ fn State.basis(self, customer: Name, month: YearMonth, horizon: Second) -> Basis
 
   settled_count = reports.size
   reports.append(recent)
-  withdrawn = @newly_withdrawn(customer, month)
-  earlier = @earlier_charges(customer, month)
-
-  // Adjustments go on the very next statement, so the drafts for later months have none.
-  since = if month == @books().unclosed { @books().first } else { month }
-  Basis { customer, month, since, horizon, reports, settled_count, withdrawn, earlier }
+  (reports, settled_count)
 }
 
 // These are read in one walk, since a lookup for each event would double the time of a close.
@@ -160,16 +173,6 @@ fn State.ids_withdrawn_by(self, customer: Name, month: YearMonth) -> Set<Name> {
   }
 
   ids
-}
-
-// Returns all of a customer's events that aren't withdrawn, which are those of the open month's
-// statement.
-fn State.standing_reports(self, customer: Name) -> List<Report> {
-  claim @saved_books is some(books) and @are_events_of(customer, books.open, result)
-
-  open = @books().open
-  basis = @basis(customer, open, calendar.period_of(open).until)
-  take basis.reports
 }
 
 // Returns the events that counted at the previous close and no longer do, in order of arrival.

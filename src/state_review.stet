@@ -154,6 +154,15 @@ spec fn Verdict.describes(
   @is_running == is_running and @is_billed == is_billed
 }
 
+// Returns all of a customer's events that aren't withdrawn, which are those of the open month's
+// statement.
+fn State.standing_reports(self, customer: Name) -> List<Report> {
+  claim @saved_books is some(books) and @are_events_of(customer, books.open, result)
+
+  (reports, _) = @counted_reports(customer, @books().open)
+  reports
+}
+
 // Returns the charges on a customer's statements before the open month's. A month that's being
 // closed may not have saved its own yet, but they can no longer change.
 fn State.fixed_charges(self, customer: Name) -> List<Charge> {
