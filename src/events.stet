@@ -38,9 +38,9 @@ pub fn Report.line(self) -> Text {
 }
 
 // What a member of staff asks to withdraw, and why.
-pub data Retraction { customer: Name, id: Name, reason: Name }
+pub data WithdrawalRequest { customer: Name, id: Name, reason: Name }
 
-// Takes an event back for good.
+// What's saved of a request that was carried out. It takes its event back for good.
 pub data Withdrawal {
   open_month: YearMonth,  // The month that was open when it arrived, and from which it counts.
   staff: Text,            // The name on their token, which needn't be a Name.

@@ -1,7 +1,7 @@
 import time { YearMonth }
 import ./calendar
 import ./closing
-import ./events { Name, Retraction }
+import ./events { Name, WithdrawalRequest }
 import ./protocol
 import ./queries
 import ./rejection { Rejection }
@@ -17,7 +17,7 @@ pub fn snapshot_of(state: State) -> Snapshot { Snapshot { state: Frozen.of(copy 
 pub fn send(edit state: State, line: Str) -> Text {
   reply = match protocol.parse(line) {
     :report(report) => "OK {state.record(report).name}"
-    :withdraw(retraction) => match withdraw_all(edit state, [retraction])[0] {
+    :withdraw(request) => match withdraw_all(edit state, [request])[0] {
       :missing => "ERR missing"
       receipt => "OK {receipt.name}"
     }
@@ -49,7 +49,7 @@ pub fn send(edit state: State, line: Str) -> Text {
   reply.trim_end()
 }
 
-fn withdraw_all(edit state: State, list: [Retraction]) -> List<WithdrawalReceipt> {
+fn withdraw_all(edit state: State, list: [WithdrawalRequest]) -> List<WithdrawalReceipt> {
   var reviews = Map<Name, Review>()
   loop {
     match state.withdraw_all(list, "ann", reviews) {

@@ -1,12 +1,12 @@
 // Parses a line into a request. README.md lists the commands.
 import time { YearMonth }
 import ./calendar { EventTime, Second }
-import ./events { Action, Event, Meter, Name, Report, Retraction, Units }
+import ./events { Action, Event, Meter, Name, Report, WithdrawalRequest, Units }
 import ./rejection { Rejection }
 
 pub type Request =
   | report(Report)
-  | withdraw(Retraction)
+  | withdraw(WithdrawalRequest)
   | retire(customer: Name)
   | close(YearMonth)
   | suspects(cutoff: Second)
@@ -24,7 +24,7 @@ pub fn parse(line: [u8]) -> Request {
     ["START", _, _, _, _, _, units] => :report(parse_report(words, :start(parse_units(units))))
     ["RESIZE", _, _, _, _, _, units] => :report(parse_report(words, :resize(parse_units(units))))
     ["STOP", _, _, _, _, _] => :report(parse_report(words, :stop))
-    ["WITHDRAW", customer, id, reason] => :withdraw(Retraction {
+    ["WITHDRAW", customer, id, reason] => :withdraw(WithdrawalRequest {
       customer: parse_name(customer),
       id: parse_name(id),
       reason: parse_name(reason),

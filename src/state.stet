@@ -8,11 +8,11 @@ import ./billing { Charge }
 import ./books { Books }
 import ./calendar { Second }
 import ./customers { Customer }
-import ./events { Event, Meter, Name, Report, Retraction, Withdrawal }
+import ./events { Event, Meter, Name, Report, WithdrawalRequest, Withdrawal }
 import ./lifetimes
 import ./rehearsal
 import ./rejection { Rejection }
-import ./statements { Basis, Statement, Withdrawn }
+import ./statements { Basis, Statement, WithdrawnReport }
 
 pub data Arrival {
   event: Event,

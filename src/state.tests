@@ -106,7 +106,9 @@ test "a new event brings its customer back, and can't be saved without that" {
     == [true, false, true]
 }
 
-fn typo(id: Name) -> Retraction { Retraction { customer: "acme", id, reason: "typo" } }
+fn typo(id: Name) -> WithdrawalRequest {
+  WithdrawalRequest { customer: "acme", id, reason: "typo" }
+}
 
 fn withdrawn_in(open_month: YearMonth) -> Withdrawal {
   Withdrawal { open_month, staff: "ann", reason: "typo" }
@@ -124,8 +126,9 @@ test "a new withdrawal counts from the open month, and is of a saved event" {
 
 test "a withdrawal can't be changed or removed, and nor can its event" {
   var before = in_november()
-  expect before.withdraw(typo("e1"), "ann") == :withdrawn
-  expect before.withdraw(Retraction { ..typo("e1"), reason: "other" }, "bob") == :duplicate
+  expect before.save_withdrawal(typo("e1"), "ann") == :withdrawn
+  expect before.save_withdrawal(WithdrawalRequest { ..typo("e1"), reason: "other" }, "bob")
+    == :duplicate
   expect before.withdrawal("acme", "e1") == withdrawn_in(november)
 
   other = Withdrawal { ..withdrawn_in(november), staff: "bob" }
@@ -206,7 +209,7 @@ test "events that were saved without a position come first, by month and then by
 
   _ = state.record(Report { customer: "acme", id: "a", event: stop })
   state.begin_closing(november, calendar.period_of(november).until)
-  for id in ["a", "b", "c", "z"] { _ = state.withdraw(typo(id), "ann") }
+  for id in ["a", "b", "c", "z"] { _ = state.save_withdrawal(typo(id), "ann") }
 
   expect state.newly_withdrawn("acme", december).map(each => each.report.id) == ["z", "b", "c", "a"]
 }

@@ -88,7 +88,7 @@ fn State.basis(self, customer: Name, month: YearMonth, horizon: Second) -> Basis
   }
 
   // It has just the events that counted at that close and no longer do, with their withdrawals.
-  claim every each: Withdrawn {
+  claim every each: WithdrawnReport {
     result.withdrawn.has(each) == @is_newly_withdrawn(each, customer, month)
   }
 
@@ -176,15 +176,15 @@ fn State.ids_withdrawn_by(self, customer: Name, month: YearMonth) -> Set<Name> {
 }
 
 // Returns the events that counted at the previous close and no longer do, in order of arrival.
-fn State.newly_withdrawn(self, customer: Name, month: YearMonth) -> List<Withdrawn> {
-  claim every each: Withdrawn {
+fn State.newly_withdrawn(self, customer: Name, month: YearMonth) -> List<WithdrawnReport> {
+  claim every each: WithdrawnReport {
     result.has(each) == @is_newly_withdrawn(each, customer, month)
   }
 
-  var found = List<((YearMonth, Size), Withdrawn)>()
+  var found = List<((YearMonth, Size), WithdrawnReport)>()
   for row in @withdrawals.all().under(customer) {
     invariant every pair in found { @is_newly_withdrawn(pair.1, customer, month) }
-    invariant every each: Withdrawn {
+    invariant every each: WithdrawnReport {
       if @is_newly_withdrawn(each, customer, month) {
         (any pair in found { pair.1 == each })
           or _rest.rows_left().get((customer, each.report.id)) is not none
@@ -198,7 +198,7 @@ fn State.newly_withdrawn(self, customer: Name, month: YearMonth) -> List<Withdra
       @arrival(customer, id) else panic("only a saved event is withdrawn")
     if open_month < month {
       report = Report { customer, id, event }
-      found.push(((open_month, position), Withdrawn { report, withdrawal }))
+      found.push(((open_month, position), WithdrawnReport { report, withdrawal }))
     }
   }
 
@@ -242,7 +242,7 @@ spec fn State.counts_in(self, report: Report, month: YearMonth) -> Bool {
 
 spec fn State.is_newly_withdrawn(
   self,
-  withdrawn: Withdrawn,
+  withdrawn: WithdrawnReport,
   customer: Name,
   month: YearMonth,
 ) -> Bool {

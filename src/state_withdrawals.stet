@@ -11,7 +11,7 @@ pub type ListOutcome =
 // events. They come back if that leaves anything to bill, which would otherwise be lost.
 pub fn State.withdraw_all(
   edit self,
-  list: [Retraction],
+  list: [WithdrawalRequest],
   staff: Str,
   reviews: Map<Name, Review>,
 ) -> ListOutcome {
@@ -19,7 +19,7 @@ pub fn State.withdraw_all(
     == every customer: Name { (old self).is_ready(customer, list, reviews) }
 
   claim if result is :needs_reviews(_) { identical(self, old self) }
-  claim if result is :done(receipts) { withdraws(old self, self, list, staff, receipts) }
+  claim if result is :done(receipts) { matches_receipts(old self, self, list, staff, receipts) }
 
   // A customer who needed a review comes back just if it found something to bill.
   claim every customer: Name {
@@ -45,7 +45,7 @@ pub fn State.withdraw_all(
 
   if not unreviewed.is_empty() { return :needs_reviews(unreviewed) }
 
-  receipts = @withdraw_each(list, staff)
+  receipts = @save_withdrawals(list, staff)
   @bring_back_all(due.keys().filter(customer => reviews.get(customer)?.verdict.is_billed != true))
   :done(receipts)
 }
@@ -54,7 +54,7 @@ pub fn State.withdraw_all(
 spec fn State.is_ready(
   self,
   customer: Name,
-  list: [Retraction],
+  list: [WithdrawalRequest],
   reviews: Map<Name, Review>,
 ) -> Bool {
   ids = @due_ids(customer, list)
@@ -63,7 +63,7 @@ spec fn State.is_ready(
 }
 
 // The events that a list would withdraw from a customer, in order, if they're retired.
-spec fn State.due_ids(self, customer: Name, list: [Retraction]) -> [Name] {
+spec fn State.due_ids(self, customer: Name, list: [WithdrawalRequest]) -> [Name] {
   list
     .filter(each => {
       each.customer == customer
@@ -74,7 +74,7 @@ spec fn State.due_ids(self, customer: Name, list: [Retraction]) -> [Name] {
     .map(each => each.id)
 }
 
-fn State.due_for_review(self, list: [Retraction]) -> Map<Name, List<Name>> {
+fn State.due_for_review(self, list: [WithdrawalRequest]) -> Map<Name, List<Name>> {
   claim every customer: Name {
     match result.get(customer) {
       some(ids) => ids == @due_ids(customer, list)
@@ -85,7 +85,7 @@ fn State.due_for_review(self, list: [Retraction]) -> Map<Name, List<Name>> {
   }
 
   var due = Map<Name, List<Name>>()
-  for done, Retraction { customer, id, .. } in list {
+  for done, WithdrawalRequest { customer, id, .. } in list {
     invariant every other: Name {
       match due.get(other) {
         some(ids) => ids == @due_ids(other, list[..done])
@@ -104,11 +104,11 @@ fn State.due_for_review(self, list: [Retraction]) -> Map<Name, List<Name>> {
   due
 }
 
-// Whether each of a list was done in turn, and has its own receipt.
-spec fn withdraws(
+// Whether the receipts say just what was saved, as if the list had been done one at a time.
+spec fn matches_receipts(
   before: State,
   after: State,
-  list: [Retraction],
+  list: [WithdrawalRequest],
   staff: Str,
   receipts: [WithdrawalReceipt],
 ) -> Bool {
@@ -142,18 +142,23 @@ spec fn withdraws(
   are_answered and are_all
 }
 
-fn State.withdraw_each(edit self, list: [Retraction], staff: Str) -> List<WithdrawalReceipt> {
-  claim withdraws(old self, self, list, staff, result)
+// This brings nobody back, which is left to `withdraw_all`.
+fn State.save_withdrawals(
+  edit self,
+  list: [WithdrawalRequest],
+  staff: Str,
+) -> List<WithdrawalReceipt> {
+  claim matches_receipts(old self, self, list, staff, result)
   claim identical(self, State { ..old self, withdrawals: @withdrawals })
 
   var receipts = List<WithdrawalReceipt>()
-  for retraction in list { receipts.push(@withdraw(retraction, staff)) }
+  for request in list { receipts.push(@save_withdrawal(request, staff)) }
 
   receipts
 }
 
-fn State.withdraw(edit self, retraction: Retraction, staff: Str) -> WithdrawalReceipt {
-  Retraction { customer, id, reason } = retraction
+fn State.save_withdrawal(edit self, request: WithdrawalRequest, staff: Str) -> WithdrawalReceipt {
+  WithdrawalRequest { customer, id, reason } = request
   key = (customer, id)
   if not @events.has(key) { return :missing }
   if @withdrawals.has(key) { return :duplicate }

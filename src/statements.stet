@@ -13,12 +13,14 @@ pub data Basis {
   since: YearMonth,  // The first month that it may adjust.
   horizon: Second,   // The end of the month, or the present if that's sooner.
   reports: List<Report>,
-  settled_count: Size,         // The first this many reports were known at the previous close.
-  withdrawn: List<Withdrawn>,  // What else counted at that close, in the order that it arrived.
-  earlier: List<Charge>,       // What the earlier statements charged.
+  settled_count: Size,  // The first this many reports were known at the previous close.
+  // What else counted at that close, in the order that it arrived.
+  withdrawn: List<WithdrawnReport>,
+  earlier: List<Charge>,  // What the earlier statements charged.
 } where settled_count <= reports.size
 
-pub data Withdrawn { report: Report, withdrawal: Withdrawal }
+// A report that no longer counts, as an adjustment lists it.
+pub data WithdrawnReport { report: Report, withdrawal: Withdrawal }
 
 pub data Statement { charges: List<Charge>, text: Text }
 
@@ -162,7 +164,7 @@ fn add_adjustment_trace(edit text: Text, was: [Span], now: [Span], basis: Basis,
     }
   }
 
-  for Withdrawn { report, withdrawal } in basis.withdrawn {
+  for WithdrawnReport { report, withdrawal } in basis.withdrawn {
     if bears_on(report.event, charge.meter, month_end, changed) {
       text.add("  withdrawn {report.line()} {withdrawal.who_and_why()}\n")
     }

@@ -7,7 +7,7 @@ import server/rules
 import server/saved_state
 import ./access { Caller, Tokens }
 import ./closing
-import ./events { Name, Report, Retraction }
+import ./events { Name, Report, WithdrawalRequest }
 import ./protocol { Request }
 import ./queries
 import ./rejection { Rejection }
@@ -120,8 +120,8 @@ fn take_waiting_reports(edit connection: listener.Connection) -> List<Report> {
 }
 
 // The same for withdrawals, including those that have arrived but don't fit in one read.
-fn take_waiting_withdrawals(edit connection: listener.Connection) -> List<Retraction> {
-  var list = List<Retraction>()
+fn take_waiting_withdrawals(edit connection: listener.Connection) -> List<WithdrawalRequest> {
+  var list = List<WithdrawalRequest>()
   while list.size + 1 < max_withdrawals_per_change {
     if connection.buffered_size() < max_line_size and not connection.buffered().has('\n') {
       // A lone withdrawal doesn't wait. If the connection has ended, the next read finds that too.
@@ -130,8 +130,8 @@ fn take_waiting_withdrawals(edit connection: listener.Connection) -> List<Retrac
       continue
     }
 
-    some((:withdraw(retraction), size)) = peek_request(connection) else break
-    list.push(retraction)
+    some((:withdraw(request), size)) = peek_request(connection) else break
+    list.push(request)
     connection.skip(size)
   }
 
@@ -161,7 +161,7 @@ fn record(reports: [Report]) -> Text {
 
 // Returns a line for each withdrawal. Nothing waits for a review, so another request may put one
 // out of date, and then it's made again.
-fn withdraw(list: [Retraction], staff: Str) -> Text {
+fn withdraw(list: [WithdrawalRequest], staff: Str) -> Text {
   var reviews = Map<Name, Review>()
   loop {
     outcome =
