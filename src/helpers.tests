@@ -1,12 +1,12 @@
 import time { YearMonth }
 import ./calendar
 import ./closing
-import ./events { Name, WithdrawalRequest }
 import ./protocol
 import ./queries
 import ./rejection { Rejection }
+import ./reviewing
 import ./snapshots { Snapshot }
-import ./state { Review, State, WithdrawalReceipt }
+import ./state { State }
 import ./suspect_list
 
 pub const now = calendar.parse_second("2027-01-06T00:00:00Z") else panic("that's a time")
@@ -15,15 +15,20 @@ pub fn snapshot_of(state: State) -> Snapshot { Snapshot { state: Frozen.of(copy 
 
 // Handles a request as talk.stet does, but without a disk, at the time `now`, and for ann.
 pub fn send(edit state: State, line: Str) -> Text {
+  // A change does nothing until it has its reviews, so they can all be made from this.
+  before = snapshot_of(state)
   reply = match protocol.parse(line) {
     :report(report) => "OK {state.record(report).name}"
-    :withdraw(request) => match withdraw_all(edit state, [request])[0] {
+    :withdraw(request) => match reviewing.until_done(
+      () => before,
+      reviews => state.withdraw_all([request], "ann", reviews),
+    )[0] {
       :missing => "ERR missing"
       receipt => "OK {receipt.name}"
     }
     :retire(customer) => {
-      receipt = state.retire(customer, state.review(customer, [], now))
-      "OK {receipt?.name else panic("the review is new")}"
+      receipt = reviewing.until_done(() => before, reviews => state.retire(customer, reviews))
+      "OK {receipt.name}"
     }
     :close(month) => {
       state.begin_closing(month, now)
@@ -47,18 +52,6 @@ pub fn send(edit state: State, line: Str) -> Text {
   }
 
   reply.trim_end()
-}
-
-fn withdraw_all(edit state: State, list: [WithdrawalRequest]) -> List<WithdrawalReceipt> {
-  var reviews = Map<Name, Review>()
-  loop {
-    match state.withdraw_all(list, "ann", reviews) {
-      :done(receipts) => return receipts
-      :needs_reviews(due) => for customer, ids in due {
-        reviews[customer] = state.review(customer, ids, now)
-      }
-    }
-  }
 }
 
 pub fn state_after(lines: [Str]) -> State {

@@ -276,7 +276,7 @@ test "a withdrawal brings a retired customer back just if it leaves something to
   expect state.is_retired("acme") == (id == "e3")
 }
 
-fn reviews_of(state: State, without: [Name]) -> Map<Name, Review> {
+fn reviews_of(state: State, without: [Name]) -> Reviews {
   Map.of_pairs([(Name("acme"), state.review("acme", without, helpers.now))])
 }
 
@@ -301,12 +301,12 @@ test "a review can't retire a customer once they've had another event or withdra
     ("START acme2 e3 seats ann 2026-10-15T00:00:00Z 1", false),
   )
   var state = state_after([start_web, stop_web, "CLOSE 2026-10"])
-  review = state.review("acme", [], helpers.now)
+  reviews = reviews_of(state, [])
   expect helpers.send(edit state, line).starts_with("OK")
   if is_own {
-    expect state.retire("acme", review) fails Rejection.active
+    expect state.retire("acme", reviews) fails Rejection.active
   } else {
-    expect state.retire("acme", review) == :retired
+    expect state.retire("acme", reviews) == :done(:retired)
   }
 
   expect state.is_retired("acme") == not is_own
@@ -314,8 +314,8 @@ test "a review can't retire a customer once they've had another event or withdra
 
 test "a close puts a review out of date, but doesn't make its customer count as in use" {
   var state = state_after([start_web, stop_web, "CLOSE 2026-10"])
-  review = state.review("acme", [], helpers.now)
+  reviews = reviews_of(state, [])
   state.begin_closing(november, helpers.now)
-  expect state.retire("acme", review) is none
+  expect state.retire("acme", reviews) is :needs_reviews(_)
   expect helpers.send(edit state, "RETIRE acme") == "OK retired"
 }

@@ -18,6 +18,14 @@ data Verdict {
   is_billed: Bool,   // No statement from the open month on would charge or credit anything.
 }
 
+// The latest review of each customer that a change has asked for.
+pub type Reviews = Map<Name, Review>
+
+// A change that lacks an up-to-date review does nothing, and says which ones to try again with.
+pub type Outcome<T> =
+  | done(T)
+  | needs_reviews(Map<Name, List<Name>>)  // Of these customers, without these events.
+
 // What was reviewed. Events and withdrawals are only ever added, so their counts show any change.
 data Subject {
   customer: Name,

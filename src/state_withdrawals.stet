@@ -3,18 +3,14 @@ part of state
 
 pub type WithdrawalReceipt = withdrawn | duplicate | missing
 
-pub type ListOutcome =
-  | done(List<WithdrawalReceipt>)
-  | needs_reviews(Map<Name, List<Name>>)  // Of these customers, without these events.
-
 // Does nothing unless it's given an up-to-date review of each retired customer, without their
 // events. They come back if that leaves anything to bill, which would otherwise be lost.
 pub fn State.withdraw_all(
   edit self,
   list: [WithdrawalRequest],
   staff: Str,
-  reviews: Map<Name, Review>,
-) -> ListOutcome {
+  reviews: Reviews,
+) -> Outcome<List<WithdrawalReceipt>> {
   claim (result is :done(_))
     == every customer: Name { (old self).is_ready(customer, list, reviews) }
 
@@ -51,12 +47,7 @@ pub fn State.withdraw_all(
 }
 
 // Whether a list's withdrawals need no review of this customer, or have one that's up to date.
-spec fn State.is_ready(
-  self,
-  customer: Name,
-  list: [WithdrawalRequest],
-  reviews: Map<Name, Review>,
-) -> Bool {
+spec fn State.is_ready(self, customer: Name, list: [WithdrawalRequest], reviews: Reviews) -> Bool {
   ids = @due_ids(customer, list)
   ids.is_empty()
     or (reviews.get(customer) is some(review) and @is_current(review.subject, customer, ids))

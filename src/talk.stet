@@ -11,8 +11,9 @@ import ./events { Name, Report, WithdrawalRequest }
 import ./protocol { Request }
 import ./queries
 import ./rejection { Rejection }
+import ./reviewing
 import ./snapshots { latest }
-import ./state { database, Review, WithdrawalReceipt }
+import ./state { database, WithdrawalReceipt }
 import ./suspect_list
 
 const max_line_size = 1_024
@@ -159,20 +160,13 @@ fn record(reports: [Report]) -> Text {
   replies
 }
 
-// Returns a line for each withdrawal. Nothing waits for a review, so another request may put one
-// out of date, and then it's made again.
+// Returns a line for each withdrawal.
 fn withdraw(list: [WithdrawalRequest], staff: Str) -> Text {
-  var reviews = Map<Name, Review>()
-  loop {
-    outcome =
-      database.change(rules.no_caller(), (state, _) => state.withdraw_all(list, staff, reviews))
-    match outcome {
-      :done(receipts) => return receipts.map(receipt => withdrawal_reply(receipt)).join("")
-      :needs_reviews(due) => for customer, ids in due {
-        reviews[customer] = review_of(customer, ids)
-      }
-    }
-  }
+  receipts = reviewing.until_done(latest, reviews => {
+    database.change(rules.no_caller(), (state, _) => state.withdraw_all(list, staff, reviews))
+  })
+
+  receipts.map(receipt => withdrawal_reply(receipt)).join("")
 }
 
 table withdrawal_reply(receipt: WithdrawalReceipt) -> Str {
@@ -181,18 +175,12 @@ table withdrawal_reply(receipt: WithdrawalReceipt) -> Str {
   :missing   => "ERR missing\n"
 }
 
-// Tries with no review, which is enough for a stranger or a repeat, and then with a new one.
 fn retire(customer: Name) -> Text {
-  var review: Review? = none
-  loop {
-    receipt = database.change(rules.no_caller(), (state, _) => state.retire(customer, review))
-    if receipt is some(done) { return "OK {done.name}\n" }
-    review = review_of(customer, [])
-  }
-}
+  receipt = reviewing.until_done(latest, reviews => {
+    database.change(rules.no_caller(), (state, _) => state.retire(customer, reviews))
+  })
 
-fn review_of(customer: Name, without: [Name]) -> Review {
-  snapshots.read(latest, (state, now) => state.review(customer, without, now))
+  "OK {receipt.name}\n"
 }
 
 pub fn send_goodbye(socket: net.Conn, reason: listener.EndReason) {
