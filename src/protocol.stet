@@ -4,6 +4,8 @@ import ./calendar { EventTime, Second }
 import ./events { Action, Event, Meter, Name, Report, WithdrawalRequest, Units }
 import ./rejection { Rejection }
 
+pub const max_line_size = 1_024
+
 pub type Request =
   | report(Report)
   | withdraw(WithdrawalRequest)

@@ -1,26 +1,20 @@
 // Handles one connection. A write gets its reply only once it's safely on disk.
 import error
 import net
-import tasks
 import server/listener
 import server/rules
 import server/saved_state
 import ./access { Caller, Tokens }
+import ./batches
 import ./closing
 import ./events { Name, Report, WithdrawalRequest }
-import ./protocol { Request }
+import ./protocol { max_line_size }
 import ./queries
 import ./rejection { Rejection }
 import ./reviewing
 import ./snapshots { latest }
 import ./state { database, WithdrawalReceipt }
 import ./suspect_list
-
-const max_line_size = 1_024
-const max_reports_per_change = 1_000
-
-// A retired customer's whole history is read once for each of these, so they're larger.
-const max_withdrawals_per_change = 10_000
 
 // How many bytes of requests a client may send before it reads their replies.
 const max_backlog_size = 256 << 20
@@ -95,8 +89,8 @@ fn respond(edit connection: listener.Connection, caller: Caller, line: [u8]) -> 
   if not access.may(caller.role, request) { fail Rejection.denied }
 
   match request {
-    :report(report) => record([report] + take_waiting_reports(edit connection))
-    :withdraw(first) => withdraw([first] + take_waiting_withdrawals(edit connection), caller.name)
+    :report(first) => record(batches.reports(edit connection, first))
+    :withdraw(first) => withdraw(batches.withdrawals(edit connection, first), caller.name)
     :retire(customer) => retire(customer)
     :close(month) => {
       closing.close(month)
@@ -105,44 +99,6 @@ fn respond(edit connection: listener.Connection, caller: Caller, line: [u8]) -> 
     :suspects(cutoff) => suspect_list.write(latest, cutoff, piece => send(edit connection, piece))
     :query(query) => queries.run(latest, query)
   }
-}
-
-// Takes the reports that have already arrived, up to the first line that's anything else, so that a
-// stream doesn't wait for the disk once for each.
-fn take_waiting_reports(edit connection: listener.Connection) -> List<Report> {
-  var reports = List<Report>()
-  while reports.size + 1 < max_reports_per_change {
-    some((:report(report), size)) = peek_request(connection) else break
-    reports.push(report)
-    connection.skip(size)
-  }
-
-  reports
-}
-
-// The same for withdrawals, including those that have arrived but don't fit in one read.
-fn take_waiting_withdrawals(edit connection: listener.Connection) -> List<WithdrawalRequest> {
-  var list = List<WithdrawalRequest>()
-  while list.size + 1 < max_withdrawals_per_change {
-    if connection.buffered_size() < max_line_size and not connection.buffered().has('\n') {
-      // A lone withdrawal doesn't wait. If the connection has ended, the next read finds that too.
-      if list.is_empty() { break }
-      tasks.limit_waits(1ms, () => connection.fill_buffer()) catch _ { break }
-      continue
-    }
-
-    some((:withdraw(request), size)) = peek_request(connection) else break
-    list.push(request)
-    connection.skip(size)
-  }
-
-  list
-}
-
-// Returns the next request and the size of its line, if all of that has been read and is valid.
-fn peek_request(connection: listener.Connection) -> (Request, Int)? {
-  end = try connection.buffered().first_items(max_line_size).find('\n')
-  (protocol.parse(connection.buffered()[..end]) catch _ { return none }, end + 1)
 }
 
 // Returns a line for each report.
