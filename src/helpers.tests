@@ -4,6 +4,7 @@ import ./closing
 import ./protocol
 import ./queries
 import ./rejection { Rejection }
+import ./replies
 import ./reviewing
 import ./snapshots { Snapshot }
 import ./state { State }
@@ -15,21 +16,16 @@ pub fn snapshot_of(state: State) -> Snapshot { Snapshot { state: Frozen.of(copy 
 
 // Handles a request as talk.stet does, but without a disk, at the time `now`, and for ann.
 pub fn send(edit state: State, line: Str) -> Text {
-  // A change does nothing until it has its reviews, so they can all be made from this.
+  // Nothing else changes the state, so one snapshot does for all of a request's reads.
   before = snapshot_of(state)
   reply = match protocol.parse(line) {
-    :report(report) => "OK {state.record(report).name}"
-    :withdraw(request) => match reviewing.until_done(
-      () => before,
-      reviews => state.withdraw_all([request], "ann", reviews),
-    )[0] {
-      :missing => "ERR missing"
-      receipt => "OK {receipt.name}"
-    }
-    :retire(customer) => {
-      receipt = reviewing.until_done(() => before, reviews => state.retire(customer, reviews))
-      "OK {receipt.name}"
-    }
+    :report(report) => replies.to_reports(state.record_all([report]))
+    :withdraw(request) => replies.to_withdrawals(
+      reviewing.until_done(() => before, reviews => state.withdraw_all([request], "ann", reviews))
+    )
+    :retire(customer) => replies.to_retirement(
+      reviewing.until_done(() => before, reviews => state.retire(customer, reviews))
+    )
     :close(month) => {
       state.begin_closing(month, now)
       for customer in state.customers_in(month) {
@@ -38,17 +34,17 @@ pub fn send(edit state: State, line: Str) -> Text {
       }
 
       state.finish_closing(month)
-      "OK closed"
+      replies.closed
     }
     :suspects(cutoff) => {
       var sent = ""
-      rest = suspect_list.write(() => snapshot_of(state), cutoff, piece => sent.add(piece))
+      rest = suspect_list.write(() => before, cutoff, piece => sent.add(piece))
       sent + rest
     }
-    :query(query) => queries.run(() => snapshot_of(state), query)
+    :query(query) => queries.run(() => before, query)
   } catch e {
     Rejection(reason) = e else panic("there's no disk to fail")
-    return "ERR {reason.name}"
+    replies.refusal(reason)
   }
 
   reply.trim_end()

@@ -1,19 +1,17 @@
-// Handles one connection. A write gets its reply only once it's safely on disk.
+// Handles one connection: signs its client in, and passes each request to the code that answers it.
 import error
 import net
 import server/listener
-import server/rules
 import server/saved_state
 import ./access { Caller, Tokens }
 import ./batches
+import ./changes
 import ./closing
-import ./events { Name, Report, WithdrawalRequest }
 import ./protocol { max_line_size }
 import ./queries
 import ./rejection { Rejection }
-import ./reviewing
+import ./replies
 import ./snapshots { latest }
-import ./state { database, WithdrawalReceipt }
 import ./suspect_list
 
 // How many bytes of requests a client may send before it reads their replies.
@@ -50,8 +48,8 @@ pub fn handle_connection(edit connection: listener.Connection, tokens: Tokens) {
     reply = respond(edit connection, caller, line) catch e {
       match e {
         // The client may be speaking another protocol, so its later lines mustn't run as commands.
-        Rejection(:unknown) => return send(edit connection, "ERR unknown\n")
-        Rejection(reason) => "ERR {reason.name}\n"
+        Rejection(:unknown) => return send(edit connection, replies.refusal(:unknown))
+        Rejection(reason) => replies.refusal(reason)
         listener.EndReason(reason) => fail reason
         error.Error(failure) => {
           Log.line("the store failed: {failure}")
@@ -72,71 +70,38 @@ fn send(edit connection: listener.Connection, reply: Str) {
 // Returns the reply, or the rest of one whose beginning has been sent already.
 fn respond(edit connection: listener.Connection, caller: Caller, line: [u8]) -> Text {
   claim if caller.role is not :staff {
-    withdraw never called
-      and retire never called
+    changes.withdraw never called
+      and changes.retire never called
       and closing.close never called
       and queries.run never called
       and suspect_list.write never called
   }
 
-  claim if caller.role is not :reporter { record never called }
-  claim never uses saved_state.Database.change except [record, withdraw, retire, closing.close]
+  claim if caller.role is not :reporter { changes.record never called }
+  claim never uses saved_state.Database.change except [
+    changes.record,
+    changes.withdraw,
+    changes.retire,
+    closing.close,
+  ]
 
   // A withdrawal is made in the caller's own name.
-  claim before withdraw(_, staff) { staff == caller.name }
+  claim before changes.withdraw(_, staff) { staff == caller.name }
 
   request = protocol.parse(line)
   if not access.may(caller.role, request) { fail Rejection.denied }
 
   match request {
-    :report(first) => record(batches.reports(edit connection, first))
-    :withdraw(first) => withdraw(batches.withdrawals(edit connection, first), caller.name)
-    :retire(customer) => retire(customer)
+    :report(first) => changes.record(batches.reports(edit connection, first))
+    :withdraw(first) => changes.withdraw(batches.withdrawals(edit connection, first), caller.name)
+    :retire(customer) => changes.retire(customer)
     :close(month) => {
       closing.close(month)
-      "OK closed\n"
+      replies.closed
     }
     :suspects(cutoff) => suspect_list.write(latest, cutoff, piece => send(edit connection, piece))
     :query(query) => queries.run(latest, query)
   }
-}
-
-// Returns a line for each report.
-fn record(reports: [Report]) -> Text {
-  receipts = database.change(rules.no_caller(), (state, _) => state.record_all(reports))
-  var replies = ""
-  for receipt in receipts {
-    replies.add(match receipt {
-      :recorded => "OK recorded\n"
-      :duplicate => "OK duplicate\n"
-      :conflict => "ERR conflict\n"
-    })
-  }
-
-  replies
-}
-
-// Returns a line for each withdrawal.
-fn withdraw(list: [WithdrawalRequest], staff: Str) -> Text {
-  receipts = reviewing.until_done(latest, reviews => {
-    database.change(rules.no_caller(), (state, _) => state.withdraw_all(list, staff, reviews))
-  })
-
-  receipts.map(receipt => withdrawal_reply(receipt)).join("")
-}
-
-table withdrawal_reply(receipt: WithdrawalReceipt) -> Str {
-  :withdrawn => "OK withdrawn\n"
-  :duplicate => "OK duplicate\n"
-  :missing   => "ERR missing\n"
-}
-
-fn retire(customer: Name) -> Text {
-  receipt = reviewing.until_done(latest, reviews => {
-    database.change(rules.no_caller(), (state, _) => state.retire(customer, reviews))
-  })
-
-  "OK {receipt.name}\n"
 }
 
 pub fn send_goodbye(socket: net.Conn, reason: listener.EndReason) {
