@@ -1,6 +1,9 @@
-// Words the replies to changes, and the refusals of requests.
+// Words every reply but the answers to queries and SUSPECTS.
+import ./access { Role }
 import ./rejection { Rejection }
 import ./state { Receipt, RetirementReceipt, WithdrawalReceipt }
+
+pub fn signed_in(role: Role) -> Text { "OK {role.name}\n" }
 
 // Returns a line for each report.
 pub fn to_reports(receipts: [Receipt]) -> Text {
@@ -32,3 +35,12 @@ pub table to_retirement(receipt: RetirementReceipt) -> Str {
 pub const closed = "OK closed\n"
 
 pub fn refusal(reason: Rejection) -> Text { "ERR {reason.name}\n" }
+
+// Why the server is closing a connection.
+pub type Goodbye =
+  | auth  // The first line didn't sign in.
+  | long  // A line was too long.
+  | full  // There are too many clients.
+  | down  // The store failed.
+
+pub fn goodbye(reason: Goodbye) -> Text { "ERR {reason.name}\n" }

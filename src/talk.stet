@@ -36,8 +36,8 @@ pub fn handle_connection(edit connection: listener.Connection, tokens: Tokens) {
   connection.mark_idle()  // A shutdown doesn't wait for a connection that is between requests.
   greeting = connection.read_line(max_line_size)
   caller = access.sign_in(connection.socket, greeting, tokens)
-    else return send(edit connection, "ERR auth\n")
-  send(edit connection, "OK {caller.role.name}\n")
+    else return send(edit connection, replies.goodbye(:auth))
+  send(edit connection, replies.signed_in(caller.role))
 
   // A reporter may read nothing until it has sent its whole backlog.
   if caller.role is :reporter { connection.write_timeout = 10m }
@@ -53,7 +53,7 @@ pub fn handle_connection(edit connection: listener.Connection, tokens: Tokens) {
         listener.EndReason(reason) => fail reason
         error.Error(failure) => {
           Log.line("the store failed: {failure}")
-          return send(edit connection, "ERR down\n")
+          return send(edit connection, replies.goodbye(:down))
         }
       }
     }
@@ -106,8 +106,8 @@ fn respond(edit connection: listener.Connection, caller: Caller, line: [u8]) -> 
 
 pub fn send_goodbye(socket: net.Conn, reason: listener.EndReason) {
   match reason {
-    :full => _ = Net.write(socket, "ERR full\n")
-    :too_long => _ = Net.write(socket, "ERR long\n")
+    :full => _ = Net.write(socket, replies.goodbye(:full))
+    :too_long => _ = Net.write(socket, replies.goodbye(:long))
     :draining | :idle | :stopped(_) | :closed | :aborted => {}
   }
 }
