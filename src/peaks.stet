@@ -1,15 +1,26 @@
 // Follows a period's peak as seats are added and taken away, without counting them all again.
+//
+// Bills come from `usage.peak`, which is proved, but sorts all of a month's spans at each call. The
+// rehearsal of a retired customer's list of withdrawals needs the peak after each of thousands of
+// small changes, and is the only user of this. Here a change costs one path up a tree.
 import ./calendar { Period, Second }
 
-// What a run of seconds does to the seats in use: in all, and at its highest point.
-data Run { change: Int = 0, highest: Int = 0 }
+// What a run of seconds does to the seats in use, compared with just before it.
+data Run {
+  change: Int = 0,   // How many more there are at its end.
+  highest: Int = 0,  // How many more there are at its highest point, or 0 if they never rise.
+}
+
+fn Run.followed_by(self, next: Run) -> Run {
+  Run { change: @change + next.change, highest: max(@highest, @change + next.highest) }
+}
 
 pub type Gauge {
   period: Period,
   seconds: List<Second>,  // When the seats in use can change, in order.
 
-  // A binary tree, in which run n joins runs 2n and 2n + 1. The second half has one for each
-  // second.
+  // A binary tree, in which run n joins runs 2n and 2n + 1. The second half has one for each of
+  // `seconds`, and run 1 is the whole period.
   runs: List<Run>,
 }
 
@@ -40,10 +51,6 @@ fn Gauge.change_at(edit self, second: Second, seats: Int) {
   @runs[at] = Run { change, highest: max(change, 0) }
   while at > 1 {
     at /= 2
-    (first, next) = (@runs[2 * at], @runs[2 * at + 1])
-    @runs[at] = Run {
-      change: first.change + next.change,
-      highest: max(first.highest, first.change + next.highest),
-    }
+    @runs[at] = @runs[2 * at].followed_by(@runs[2 * at + 1])
   }
 }

@@ -1,10 +1,15 @@
-// Tries out a list of withdrawals one after another, working out just what each one changes.
-import sorted { SortedMap }
+// Finds the first of a list of withdrawals that would bring a retired customer back. Nothing else
+// uses this: a customer who isn't retired needs no review, and a lone withdrawal is just measured.
+//
+// `lifetimes.spans` and `billing.used` could tell, but they'd go through the whole history again
+// after each of up to 10,000 withdrawals. This goes through it once, and then follows just what
+// each withdrawal changes. No bill comes from here, and the review checks a position that's found.
 import time { YearMonth }
 import ./calendar { Second }
-import ./events { Event, Meter, Name, Report, Units }
-import ./lifetimes { Tally }
+import ./events { Event, Meter, Name, Report }
+import ./lifetimes
 import ./peaks { Gauge }
+import ./timelines { Shift, Timeline }
 
 // Returns the position of the first of `ids` whose withdrawal changes a month's quantity, from
 // `first` on. `reports` are one customer's, who has no unit in use from `open` on.
@@ -13,18 +18,21 @@ pub fn first_change(reports: [Report], ids: [Name], first: YearMonth, open: Year
 
   if ids.is_empty() { return none }
 
-  var timelines = Map<Resource, Timeline>()
-  steps = plan(reports, ids, edit timelines)
+  steps = steps_in_order(reports, ids)
+  var by_resource = timelines_for(steps, reports)
   has_seats = steps.any(step => step.event.meter is :seats)
   var gauges = if has_seats { seat_gauges(reports, first, open) } else { [] }
 
   (began_at, opened_at) = (calendar.period_of(first).from, calendar.period_of(open).from)
-  for Step { position, event, left } in steps {
-    edit timeline = timelines.get((event.meter, event.resource)) else panic("it was planned")
+  for Step { position, event, .. } in steps {
+    edit timeline = by_resource.get((event.meter, event.resource)) else panic("each step has one")
 
-    // One withdrawal's shifts all go the same way, so they can't cancel out.
-    for Shift { from, until, units } in timeline.replace(event.at, left) {
+    // One withdrawal either adds units or takes them away, as `withdraw_last` explains. So once a
+    // shift has changed a quantity, no later one can change it back.
+    for Shift { from, until, units } in timeline.withdraw_last() {
       if units == 0 or until <= began_at { continue }
+
+      // Every worker-second counts, and so does any seat from `open` on, when there were none.
       if event.meter is :workers or until > opened_at { return position }
       for edit gauge in gauges {
         peak = gauge.peak()
@@ -37,41 +45,44 @@ pub fn first_change(reports: [Report], ids: [Name], first: YearMonth, open: Year
   none
 }
 
-type Resource = (Meter, Name)
+// One withdrawal, and its position in the list.
+data Step { position: Size, id: Name, event: Event }
 
-// One withdrawal, and what it leaves of its resource's actions in that second.
-data Step { position: Size, event: Event, left: Tally }
-
-// Returns a step for each of `ids` that's among the reports, and adds its resource's timeline.
-fn plan(reports: [Report], ids: [Name], edit timelines: Map<Resource, Timeline>) -> List<Step> {
+// Returns a step for each of `ids` that's among the reports, at the first place that it's listed.
+fn steps_in_order(reports: [Report], ids: [Name]) -> List<Step> {
   claim every step in result { step.position < ids.size }
 
   var positions = Map<Name, Size>()
   for position, id in reverse ids { positions[id] = position }
 
   var steps = reports.filter_map(report => {
-    Step { position: try positions.get(report.id), event: report.event, left: Tally {} }
+    Step { position: try positions.get(report.id), id: report.id, event: report.event }
   })
 
   steps.sort_by_int(step => step.position)
-  for step in steps {
-    timelines[(step.event.meter, step.event.resource)] = Timeline {}
-  }
-
-  for Report { id, event, .. } in reports {
-    edit timeline = timelines.get((event.meter, event.resource)) else continue
-    if not positions.has(id) { _ = timeline.add(event) }
-  }
-
-  // Nothing can be taken out of a tally, so the withdrawn events are put in from last to first.
-  for index in reverse 0..steps.size {
-    edit step = steps[index]
-    edit timeline = timelines.get((step.event.meter, step.event.resource)) else panic("it's added")
-    step.left = timeline.add(step.event)
-  }
-
-  for _, edit timeline in timelines { timeline.find_sizes() }
   steps
+}
+
+type Resource = (Meter, Name)
+
+// Returns a timeline for each resource that the steps touch, ready for them to be taken in order.
+fn timelines_for(steps: [Step], reports: [Report]) -> Map<Resource, Timeline> {
+  var found = Map<Resource, Timeline>()
+  for Step { event, .. } in steps { found[(event.meter, event.resource)] = Timeline() }
+
+  listed = Set.of(steps.map(step => step.id))
+  for Report { id, event, .. } in reports {
+    edit timeline = found.get((event.meter, event.resource)) else continue
+    if not listed.has(id) { timeline.add(event) }
+  }
+
+  for _, Step { event, .. } in reverse steps {
+    edit timeline = found.get((event.meter, event.resource)) else panic("each step has one")
+    timeline.add_withdrawable(event)
+  }
+
+  for _, edit timeline in found { timeline.find_sizes() }
+  found
 }
 
 // Returns a gauge of the seats in use in each month before `open`.
@@ -89,51 +100,4 @@ fn seat_gauges(reports: [Report], first: YearMonth, open: YearMonth) -> List<Gau
     for span in spans { gauge.add(span.from, span.until, span.units) }
     gauge
   })
-}
-
-// The seconds in which one resource has events.
-type Timeline { turns: SortedMap<Second, Turn> = SortedMap() }
-
-// What a resource did in a second, and its size after that.
-data Turn { tally: Tally = Tally {}, size: Units? = none }
-
-// A stretch of time in which a resource has more units than it had, or if it's negative, fewer.
-data Shift { from: Second, until: Second, units: Int }
-
-// Returns what the event's second had before it.
-fn Timeline.add(edit self, event: Event) -> Tally {
-  edit turn = @turns.get_or_insert(event.at, Turn {})
-  before = turn.tally
-  turn.tally.add(event.action)
-  before
-}
-
-fn Timeline.find_sizes(edit self) {
-  var size: Units? = none
-  @turns.update_all((_, turn) => {
-    size = turn.tally.size_after(size)
-    turn.size = size
-  })
-}
-
-// Gives a second other actions, and follows that through until the sizes are as they were.
-fn Timeline.replace(edit self, at: Second, tally: Tally) -> List<Shift> {
-  var size = @turns.iter().less_than(at).descending().first()?.value.size
-  var shifts = List<Shift>(), from = at
-  loop {
-    next = @turns.iter().greater_than(from).first().map(entry => entry.key)
-    edit turn = @turns.get(from) else panic("it has events")
-    if from == at { turn.tally = tally }
-    size = turn.tally.size_after(size)
-    if size == turn.size { break }
-
-    units = (size else 0) - (turn.size else 0)
-    shifts.push(Shift { from, until: next else calendar.end_of_time, units })
-    turn.size = size
-    from = next else break
-  }
-
-  // Or later withdrawals would go through it again and again.
-  if tally == Tally {} { _ = @turns.remove(at) }
-  shifts
 }
