@@ -8,7 +8,7 @@ import ./protocol { Query }
 import ./rejection { Rejection }
 import ./snapshots { Snapshot }
 import ./state { State }
-import ./statements
+import ./statements { Statement }
 
 // Returns the reply.
 pub fn run(source: fn() -> Snapshot, query: Query) -> Text {
@@ -44,14 +44,16 @@ fn statement(state: State, customer: Name, month: YearMonth, now: Second) -> Tex
     return listing("closed", text)
   }
 
-  listing("draft", state.draw_up(customer, month, draft_horizon(state, month, now)).text)
+  listing("draft", draw_up_draft(state, customer, month, now).text)
 }
 
 // Lists every customer's charges for a month, without their traces.
 fn totals(source: fn() -> Snapshot, month: YearMonth) -> Text {
   (books, customers) = snapshots.read(source, (state, now) => {
     if month < state.books().first { fail Rejection.missing }
-    if not state.is_closed(month) { _ = draft_horizon(state, month, now) }
+
+    // Each draft checks this too, but the month may have no customers.
+    if not state.is_closed(month) { check_has_drafts(state, month, now) }
     (state.books(), state.customers_in(month))
   })
 
@@ -88,22 +90,23 @@ fn closed_lines(state: State, customers: [Name], month: YearMonth) -> Text {
 // A customer who has been retired since the totals began has none.
 fn draft_lines(state: State, customer: Name, month: YearMonth, now: Second) -> Text {
   if not state.has_statement(customer, month) { return "" }
-  draft = state.draw_up(customer, month, draft_horizon(state, month, now))
-  charge_lines(customer, month, draft.charges)
+  charge_lines(customer, month, draw_up_draft(state, customer, month, now).charges)
 }
 
 fn charge_lines(customer: Name, month: YearMonth, charges: [Charge]) -> Text {
   charges.map(charge => statements.charge_line(customer, month, charge)).join("")
 }
 
-// Returns how far a month's drafts count.
-fn draft_horizon(state: State, month: YearMonth, now: Second) -> Second {
+// Draws up a statement for a month that isn't closed, counting up to the present.
+fn draw_up_draft(state: State, customer: Name, month: YearMonth, now: Second) -> Statement {
+  check_has_drafts(state, month, now)
+  state.draw_up(customer, month, min(now, calendar.period_of(month).until))
+}
+
+fn check_has_drafts(state: State, month: YearMonth, now: Second) {
   // An adjustment starts from what was billed, which isn't all saved until a close has finished.
   if state.books().is_closing() { fail Rejection.closing }
-
-  period = calendar.period_of(month)
-  if now < period.from { fail Rejection.early }
-  min(now, period.until)
+  if now < calendar.period_of(month).from { fail Rejection.early }
 }
 
 fn listing(status: Str, lines: Str) -> Text { "OK {lines.count("\n")} {status}\n{lines}" }

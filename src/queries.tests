@@ -93,6 +93,13 @@ test "the totals list each customer's charges, and a late customer doesn't join 
   expect send(edit state, "TOTALS 2027-02") == "ERR early"
 }
 
+test "draft totals are refused too early, or during a close, even if there are no customers" {
+  var state = state_after([])
+  expect send(edit state, "TOTALS 2027-02") == "ERR early"
+  state.begin_closing(october, helpers.now)
+  expect send(edit state, "TOTALS 2026-11") == "ERR closing"
+}
+
 // Asks for the totals, and sends `lines` just before the snapshot with this number is taken.
 fn totals_while(take state: State, month: YearMonth, number: Int, lines: [Str]) -> Text {
   var taken = 0
