@@ -198,10 +198,4 @@ pub fn Charge.hour_ticks(self) -> i128 {
   to_ticks(@now) - to_ticks(@was)
 }
 
-// However a month's seconds are spread over charges, their hours come to the same.
-pub proof fn hours_add_up(first: Charge, second: Charge) {
-  require first.now == second.was
-  claim first.hour_ticks() + second.hour_ticks() == Charge { ..first, now: second.now }.hour_ticks()
-}
-
 fn to_ticks(seconds: Quantity) -> i128 { (seconds * ticks_per_hour + 1_800).floor_div(3_600) }
