@@ -1,113 +1,126 @@
 // The rules that every change to the stored data has to follow.
+//
+// Whatever is new among the events, customers and withdrawals counts from the open month, and
+// nothing old is undone. So together their rules keep a month as it was when it began to close.
 part of state
 
 pub State is saved_state.Stored {
   fn rules(before: State, after: State, edit tx: saved_state.Tx) {
-    events_are_fixed = after.events.all_old_rows(before.events, _ => false)
-    kept_events_are_fixed = tx.keeps_rule("an event is never changed or removed", events_are_fixed)
-    proved require kept_events_are_fixed
-
-    // These three keep a month's events and customers as they were when it began to close.
-    open = after.saved_books?.open
-    events_are_current = after.events.all_changes(before.events, (key, _, arrival) => {
-      arrival?.open_month == open and after.customers.get(key.0)?.is_retired() == false
-    })
-
-    kept_events_are_current = tx.keeps_rule(
-      "a new event counts from the open month, for a listed customer who isn't retired",
-      events_are_current,
-    )
-    proved require kept_events_are_current
-
-    customers_stay = after.customers.all_changes(before.customers, (_, old_row, new_row) => {
-      was = old_row else return true
-      now = new_row else return false
-      open is some(month) and (now == was.retired(month) or now.is_return_of(was, month))
-    })
-
-    kept_customers_stay = tx.keeps_rule(
-      "a customer is never removed, and only retires or comes back from the open month",
-      customers_stay,
-    )
-    proved require kept_customers_stay
-
-    customers_are_current = after.customers.all_new_values(
-      before.customers,
-      customer => customer.since,
-      since => since == open,
-    )
-    kept_customers_are_current =
-      tx.keeps_rule("a new customer's statements begin with the open month", customers_are_current)
-    proved require kept_customers_are_current
-
-    withdrawals_are_fixed = after.withdrawals.all_old_rows(before.withdrawals, _ => false)
-    kept_withdrawals_are_fixed =
-      tx.keeps_rule("a withdrawal is never changed or removed", withdrawals_are_fixed)
-    proved require kept_withdrawals_are_fixed
-
-    withdrawals_are_current = after.withdrawals.all_changes(
-      before.withdrawals,
-      (key, _, withdrawal) => { withdrawal?.open_month == open and after.events.has(key) },
-    )
-
-    kept_withdrawals_are_current = tx.keeps_rule(
-      "a new withdrawal counts from the open month, for a saved event",
-      withdrawals_are_current,
-    )
-    proved require kept_withdrawals_are_current
-
-    summaries_are_fixed =
-      after.summaries.all_changes(before.summaries, (key, _, _) => not before.is_closed(key.1))
-    pages_are_fixed =
-      after.pages.all_changes(before.pages, (key, _, _) => not before.is_closed(key.1))
-    statements_are_fixed = summaries_are_fixed and pages_are_fixed
-    kept_statements_are_fixed =
-      tx.keeps_rule("a closed month's statements never change", statements_are_fixed)
-    proved require kept_statements_are_fixed
-
-    // A statement that was saved any sooner would miss events, and a close would keep it.
-    saved_in_turn = after.summaries.all_changes(
-      before.summaries,
-      (key, _, summary) => summary is not none and before.is_being_closed(key.1),
-    )
-      and after.pages.all_changes(
-        before.pages,
-        (key, _, page) => page is not none and before.is_being_closed(key.1),
-      )
-    kept_saved_in_turn = tx.keeps_rule(
-      "a statement is saved while its month is being closed, and never removed",
-      saved_in_turn,
-    )
-    proved require kept_saved_in_turn
+    keep_event_rules(before, after, edit tx)
+    keep_customer_rules(before, after, edit tx)
+    keep_withdrawal_rules(before, after, edit tx)
+    keep_statement_rules(before, after, edit tx)
 
     // A close takes many changes and a proof sees just one, so this can only be checked.
-    closes_when_saved = match (before.saved_books, after.saved_books) {
-      (some(was), some(now)) if now.unclosed != was.unclosed =>
-        now.unclosed == was.open and after.has_all_summaries(was.unclosed)
-      else => true
-    }
+    is_saved = closes_only_when_saved(before, after)
+    tx.guard_rule("a month is closed only once every customer's summary is saved", is_saved)
 
-    tx.guard_rule(
-      "a month is closed only once every customer's summary is saved",
-      closes_when_saved,
-    )
-
-    stays_closed = match (before.saved_books, after.saved_books) {
-      (none, _) => true
-      (some(was), some(now)) =>
-        now.first == was.first and now.unclosed >= was.unclosed and now.open >= was.open
-      (some(_), none) => false
-    }
-
-    kept_stays_closed = tx.keeps_rule("a closed month is never reopened", stays_closed)
-    proved require kept_stays_closed
+    kept_closed = tx.keeps_rule("a closed month is never reopened", stays_closed(before, after))
+    proved require kept_closed
 
     // These say what the rules are for. They never run.
     if not tx.skips_proof {
       proved require keeps_the_past(before, after)
       proved require if before.is_valid() { after.lists_all_but_retired() }
-      proved require if before.is_valid() and closes_when_saved { after.is_valid() }
+      proved require if before.is_valid() and is_saved { after.is_valid() }
     }
+  }
+}
+
+fn keep_event_rules(before: State, after: State, edit tx: saved_state.Tx) {
+  are_fixed = after.events.all_old_rows(before.events, _ => false)
+  kept_fixed = tx.keeps_rule("an event is never changed or removed", are_fixed)
+  proved require kept_fixed
+
+  open = after.saved_books?.open
+  are_current = after.events.all_changes(before.events, (key, _, arrival) => {
+    arrival?.open_month == open and after.customers.get(key.0)?.is_retired() == false
+  })
+
+  kept_current = tx.keeps_rule(
+    "a new event counts from the open month, for a listed customer who isn't retired",
+    are_current,
+  )
+  proved require kept_current
+}
+
+fn keep_customer_rules(before: State, after: State, edit tx: saved_state.Tx) {
+  open = after.saved_books?.open
+  are_staying = after.customers.all_changes(before.customers, (_, old_row, new_row) => {
+    was = old_row else return true
+    now = new_row else return false
+    open is some(month) and (now == was.retired(month) or now.is_return_of(was, month))
+  })
+
+  kept_staying = tx.keeps_rule(
+    "a customer is never removed, and only retires or comes back from the open month",
+    are_staying,
+  )
+  proved require kept_staying
+
+  are_current = after.customers.all_new_values(
+    before.customers,
+    customer => customer.since,
+    since => since == open,
+  )
+  kept_current = tx.keeps_rule("a new customer's statements begin with the open month", are_current)
+  proved require kept_current
+}
+
+fn keep_withdrawal_rules(before: State, after: State, edit tx: saved_state.Tx) {
+  are_fixed = after.withdrawals.all_old_rows(before.withdrawals, _ => false)
+  kept_fixed = tx.keeps_rule("a withdrawal is never changed or removed", are_fixed)
+  proved require kept_fixed
+
+  open = after.saved_books?.open
+  are_current = after.withdrawals.all_changes(before.withdrawals, (key, _, withdrawal) => {
+    withdrawal?.open_month == open and after.events.has(key)
+  })
+
+  kept_current =
+    tx.keeps_rule("a new withdrawal counts from the open month, for a saved event", are_current)
+  proved require kept_current
+}
+
+fn keep_statement_rules(before: State, after: State, edit tx: saved_state.Tx) {
+  summaries_are_fixed =
+    after.summaries.all_changes(before.summaries, (key, _, _) => not before.is_closed(key.1))
+  pages_are_fixed =
+    after.pages.all_changes(before.pages, (key, _, _) => not before.is_closed(key.1))
+  are_fixed = summaries_are_fixed and pages_are_fixed
+  kept_fixed = tx.keeps_rule("a closed month's statements never change", are_fixed)
+  proved require kept_fixed
+
+  // A statement that was saved any sooner would miss events, and a close would keep it.
+  summaries_are_in_turn = after.summaries.all_changes(before.summaries, (key, _, summary) => {
+    summary is not none and before.is_being_closed(key.1)
+  })
+
+  pages_are_in_turn = after.pages.all_changes(before.pages, (key, _, page) => {
+    page is not none and before.is_being_closed(key.1)
+  })
+
+  kept_in_turn = tx.keeps_rule(
+    "a statement is saved while its month is being closed, and never removed",
+    summaries_are_in_turn and pages_are_in_turn,
+  )
+  proved require kept_in_turn
+}
+
+fn closes_only_when_saved(before: State, after: State) -> Bool {
+  match (before.saved_books, after.saved_books) {
+    (some(was), some(now)) if now.unclosed != was.unclosed =>
+      now.unclosed == was.open and after.has_all_summaries(was.unclosed)
+    else => true
+  }
+}
+
+fn stays_closed(before: State, after: State) -> Bool {
+  match (before.saved_books, after.saved_books) {
+    (none, _) => true
+    (some(was), some(now)) =>
+      now.first == was.first and now.unclosed >= was.unclosed and now.open >= was.open
+    (some(_), none) => false
   }
 }
 
