@@ -23,6 +23,9 @@ pub fn State.retire(edit self, customer: Name, reviews: Reviews) -> Outcome<Reti
       and if is_fresh { result == :done(:retired) } else { result is :needs_reviews(_) }
   }
 
+  // The review that it asks for is of the customer as they are.
+  claim if succeeds and result is :needs_reviews(asked) { asked.get(customer)?.is_empty() == true }
+
   // Only a close can make it ask for a second review, so no sender can keep staff waiting.
   claim if succeeds and result is :needs_reviews(_) and review is some(given) {
     given.subject.customer != customer
