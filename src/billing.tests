@@ -1,6 +1,4 @@
-const october = YearMonth { year: 2026, month: 10 }
-const november = YearMonth { year: 2026, month: 11 }
-const december = YearMonth { year: 2026, month: 12 }
+import ./helpers { december, november, october }
 
 // Two units, between these many seconds from the start of November.
 fn span(from: Int, until: Int) -> Span {

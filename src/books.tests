@@ -1,5 +1,5 @@
-const october = YearMonth { year: 2026, month: 10 }
-const november = YearMonth { year: 2026, month: 11 }
+import ./helpers { november, october }
+
 const end_of_october = calendar.period_of(october).until
 const end_of_november = calendar.period_of(november).until
 

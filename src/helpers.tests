@@ -1,6 +1,8 @@
+// What the tests of several modules share.
 import time { YearMonth }
 import ./calendar
 import ./closing
+import ./events { Event, Report }
 import ./protocol
 import ./queries
 import ./rejection { Rejection }
@@ -10,7 +12,20 @@ import ./snapshots { Snapshot }
 import ./state { State }
 import ./suspect_list
 
+// The books begin with October, and the present is in January.
+pub const october = YearMonth { year: 2026, month: 10 }
+pub const november = YearMonth { year: 2026, month: 11 }
+pub const december = YearMonth { year: 2026, month: 12 }
 pub const now = calendar.parse_second("2027-01-06T00:00:00Z") else panic("that's a time")
+
+// Two workers run for three hours, and stop an hour before the end of October.
+pub const start_web = "START acme e1 workers web 2026-10-31T20:00:00Z 2"
+pub const stop_web = "STOP acme e2 workers web 2026-10-31T23:00:00Z"
+
+// Returns acme's reports of these events, whose ids are e0, e1 and so on.
+pub fn numbered(events: [Event]) -> List<Report> {
+  List.filled_by(events.size, n => Report { customer: "acme", id: "e{n}", event: events[n] })
+}
 
 pub fn snapshot_of(state: State) -> Snapshot { Snapshot { state: Frozen.of(copy state), now } }
 
@@ -52,7 +67,7 @@ pub fn send(edit state: State, line: Str) -> Text {
 
 pub fn state_after(lines: [Str]) -> State {
   var state = State.new()
-  _ = state.begin(YearMonth { year: 2026, month: 10 })
+  _ = state.begin(october)
   for line in lines { expect send(edit state, line).starts_with("OK") }
 
   state

@@ -1,15 +1,12 @@
 import ./calendar { Period }
 import ./events { Event }
+import ./helpers { numbered }
 import ./usage
 
 // Returns the spans up to second 100, as in "2x 10-20 e0>e1". Events are numbered by position.
 fn life(actions: [(Second, Action)]) -> List<Text> {
-  var reports = List<Report>()
-  for number, (at, action) in actions {
-    event = Event { meter: :workers, resource: "web", at, action }
-    reports.push(Report { customer: "acme", id: "e{number}", event })
-  }
-
+  reports =
+    numbered(actions.map(((at, action)) => Event { meter: :workers, resource: "web", at, action }))
   spans(reports, :workers, 100).map(span => {
     "{span.units}x {span.from}-{span.until} {span.began.join(",")}>{span.ended.join(",")}"
   })
@@ -55,10 +52,7 @@ test "each resource and each meter has lifetimes of its own" {
     Event { ..start, resource: "mail", at: 30, action: :stop },
   ]
 
-  reports = [start, others[0], others[1]].map(event => {
-    Report { customer: "acme", id: "e{event.at}", event }
-  })
-
+  reports = numbered([start] + others[..])
   expect spans(reports, :workers, 100).map(span => (span.from, span.until)) == [(10, 100)]
 }
 
@@ -70,11 +64,9 @@ test "later events don't change the past, and a resource never runs twice at onc
   facts: List<(Resource, EarlySecond, Action)>,
   horizon: EarlySecond,
 ) {
-  var reports = List<Report>()
-  for number, (resource, at, action) in facts {
-    event = Event { meter: :workers, resource: resource.name, at, action }
-    reports.push(Report { customer: "acme", id: "e{number}", event })
-  }
+  reports = numbered(facts.map(((resource, at, action)) => {
+    Event { meter: :workers, resource: resource.name, at, action }
+  }))
 
   whole = spans(reports, :workers, 100)
   expect usage.within(whole, Period { from: 0, until: horizon })

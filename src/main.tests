@@ -4,6 +4,7 @@ import time
 import server/scenarios {
   checkpoint, close, move_clock, power_loss, set_disk_fault, start, write_bytes,
 }
+import ./helpers { start_web, stop_web }
 
 with scenarios
 
@@ -50,16 +51,14 @@ fn report_all(lines: [Str]) {
   expect send("reporter", lines.join("\n")) == List.filled(lines.size, "OK recorded").join("\n")
 }
 
-const start_web = "START acme e1 workers web 2026-10-31T22:00:00Z 2"
-
 test "an event is recorded once, and its id can't be reused for another" {
   with_server(() => {
     expect send("reporter", start_web) == "OK recorded"
     expect send("reporter", start_web) == "OK duplicate"
-    expect send("reporter", "START acme e1 workers web 2026-10-31T23:00:00+01:00 2")
+    expect send("reporter", "START acme e1 workers web 2026-10-31T21:00:00+01:00 2")
       == "OK duplicate"
-    expect send("reporter", "START acme e1 workers web 2026-10-31T22:00:00Z 3") == "ERR conflict"
-    expect send("reporter", "START bolt e1 workers web 2026-10-31T22:00:00Z 3") == "OK recorded"
+    expect send("reporter", "START acme e1 workers web 2026-10-31T20:00:00Z 3") == "ERR conflict"
+    expect send("reporter", "START bolt e1 workers web 2026-10-31T20:00:00Z 3") == "OK recorded"
   })
 }
 
@@ -142,18 +141,15 @@ test "a month can't be closed until it has ended by the server's clock" {
   })
 }
 
-// This stops the two workers of `start_web` after one of their two hours in October.
-const stop_web = "STOP acme e2 workers web 2026-10-31T23:00:00Z"
-
 // Returns the lines of a statement that charge for workers.
 fn worker_charges(customer: Str, month: Str) -> List<Text> {
   reply = send("staff", "STATEMENT {customer} {month}")
   reply.lines().filter(line => line.contains("{customer} 2026-10 workers")).map(line => Text(line))
 }
 
-const usage_until_midnight = "usage acme 2026-10 workers hours=4.0000 seconds=14400"
-const usage_until_stop = "usage acme 2026-10 workers hours=2.0000 seconds=7200"
-const credit = "adjustment acme 2026-10 workers hours=-2.0000 seconds=-7200 was=14400 now=7200"
+const usage_until_midnight = "usage acme 2026-10 workers hours=8.0000 seconds=28800"
+const usage_until_stop = "usage acme 2026-10 workers hours=6.0000 seconds=21600"
+const credit = "adjustment acme 2026-10 workers hours=-2.0000 seconds=-7200 was=28800 now=21600"
 
 test "an event that races two closes counts once: on the statement, or as an adjustment" {
   with_server(() => {
@@ -359,13 +355,12 @@ test "a line that isn't finished within 30 seconds closes the connection, and is
 const wrong_resize = "RESIZE acme e3 workers web 2026-10-31T21:00:00Z 200"
 const withdraw_resize = "WITHDRAW acme e3 case-17"
 const wrong_usage = "usage acme 2026-10 workers hours=402.0000 seconds=1447200"
-const right_usage = "usage acme 2026-10 workers hours=6.0000 seconds=21600"
 
 const correction =
   "adjustment acme 2026-10 workers hours=-396.0000 seconds=-1425600 was=1447200 now=21600"
 
 fn report_wrong_size() {
-  lines = "START acme e1 workers web 2026-10-31T20:00:00Z 2\n{stop_web}\n{wrong_resize}"
+  lines = "{start_web}\n{stop_web}\n{wrong_resize}"
   expect send("reporter", lines) == "OK recorded\nOK recorded\nOK recorded"
 }
 
@@ -469,7 +464,7 @@ test "whatever fails, an acknowledged withdrawal is kept" {
     start([])
     expect send("staff", "EVENT acme e3")
       == "OK 2026-10 {wrong_resize} withdrawn=2026-10 by=ann reason=case-17"
-    expect worker_charges("acme", "2026-10") == [right_usage]
+    expect worker_charges("acme", "2026-10") == [usage_until_stop]
   })
 }
 
@@ -500,9 +495,9 @@ test "of two withdrawals that race a close, one counts: on the statement, or as 
     expect replies.sorted() == ["OK closed", "OK duplicate", "OK withdrawn"]
 
     charges = worker_charges("acme", "2026-10") + worker_charges("acme", "2026-11")
-    expect charges == [right_usage] or charges == [wrong_usage, correction]
+    expect charges == [usage_until_stop] or charges == [wrong_usage, correction]
 
-    month = if charges == [right_usage] { "2026-10" } else { "2026-11" }
+    month = if charges == [usage_until_stop] { "2026-10" } else { "2026-11" }
     winner = if replies[0] == "OK withdrawn" { "ann reason=case-17" } else { "bob reason=other" }
     expect send("staff", "EVENT acme e3")
       == "OK 2026-10 {wrong_resize} withdrawn={month} by={winner}"
@@ -619,7 +614,8 @@ test "a mistyped year is billed as it stands, and is a suspect whatever time is 
     expect send("staff", "WITHDRAW acme e2 typo") == "OK withdrawn"
     report_all(["STOP acme e3 workers web 2026-10-01T01:00:00Z"])
     expect send("staff", request) == "OK 1 suspects\nmisdated {early_start}"
-    expect worker_charges("acme", "2026-10") == [usage_until_stop]
+    expect worker_charges("acme", "2026-10")
+      == ["usage acme 2026-10 workers hours=2.0000 seconds=7200"]
   })
 }
 
@@ -646,13 +642,13 @@ test "a date is wrong from a second outside its bounds, and the other kinds come
 // ## Retirement
 
 const mistyped = "START acmee e1 workers web 2026-10-31T20:00:00Z 2"
-const acme_in_october = "{right_usage}\nusage acme 2026-10 seats peak=0"
+const acme_in_october = "{usage_until_stop}\nusage acme 2026-10 seats peak=0"
 
 const acme_in_november =
   "usage acme 2026-11 workers hours=0.0000 seconds=0\nusage acme 2026-11 seats peak=0"
 
 fn retire_mistyped_name() {
-  lines = "START acme e1 workers web 2026-10-31T20:00:00Z 2\n{stop_web}\n{mistyped}"
+  lines = "{start_web}\n{stop_web}\n{mistyped}"
   expect send("reporter", lines) == "OK recorded\nOK recorded\nOK recorded"
   expect send("staff", "RETIRE acmee") == "ERR active"
   expect send("staff", "WITHDRAW acmee e1 typo") == "OK withdrawn"
@@ -761,7 +757,7 @@ test "a report that races a retirement and a close is billed" {
 
     charges = worker_charges("acme", "2026-10") + worker_charges("acme", "2026-11")
     nothing = "usage acme 2026-10 workers hours=0.0000 seconds=0"
-    late = "adjustment acme 2026-10 workers hours=2.0000 seconds=7200 was=0 now=7200"
+    late = "adjustment acme 2026-10 workers hours=6.0000 seconds=21600 was=0 now=21600"
     if send("staff", "EVENT acme e1") == "OK 2026-10 {start_web}" {
       expect charges == [usage_until_stop]
     } else {
@@ -909,7 +905,7 @@ fn retire_with_two_stops() {
     == "OK closed\nOK retired\nOK retired"
 }
 
-const lost_stop = "adjustment acme 2026-10 workers hours=2.0000 seconds=7200 was=7200 now=14400"
+const lost_stop = "adjustment acme 2026-10 workers hours=2.0000 seconds=7200 was=21600 now=28800"
 
 test "two lists that race don't lose a charge that only both together leave" {
   with_server(() => {

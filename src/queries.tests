@@ -1,9 +1,7 @@
 import ./calendar { EventTime }
 import ./closing
 import ./events { Action, Event }
-import ./helpers { send, state_after }
-
-const october = YearMonth { year: 2026, month: 10 }
+import ./helpers { october, send, start_web, state_after, stop_web }
 
 test "a draft has only its own customer's usage, in its own month" {
   var state = state_after([
@@ -386,9 +384,6 @@ test "no date outside the bounds goes unlisted, whatever else its resource did" 
 }
 
 // ## Retirement
-
-const start_web = "START acme e1 workers web 2026-10-31T20:00:00Z 2"
-const stop_web = "STOP acme e2 workers web 2026-10-31T23:00:00Z"
 
 test "a customer with anything running or left to bill can't be retired" {
   lines: List<Str> = each(

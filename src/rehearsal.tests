@@ -1,9 +1,6 @@
 import ./billing
 import ./events { Action }
-
-const october = YearMonth { year: 2026, month: 10 }
-const november = YearMonth { year: 2026, month: 11 }
-const december = YearMonth { year: 2026, month: 12 }
+import ./helpers { december, november, numbered, october }
 
 // The books begin with October, and December is open.
 const times = [
@@ -22,7 +19,17 @@ type Few = Int where 0 <= it <= 2
 type Verb = start(Few) | resize(Few) | stop
 data Fact { place: Place, at: When, verb: Verb }
 
-// Events are numbered by position. Stops follow them, so that nothing runs into December.
+fn Fact.event(self, meter: Meter) -> Event {
+  action: Action = match @verb {
+    :start(units) => :start(units)
+    :resize(units) => :resize(units)
+    :stop => :stop
+  }
+
+  Event { meter, resource: @place.name, at: times[@at], action }
+}
+
+// Stops follow the facts, so that nothing runs into December.
 fn reports_of(facts: [Fact], meter: Meter) -> List<Report> {
   var all = copy facts
   for place in Place.all {
@@ -30,17 +37,7 @@ fn reports_of(facts: [Fact], meter: Meter) -> List<Report> {
     all.grow_by(last.size + 1, Fact { place, at: 6, verb: :stop })
   }
 
-  List.filled_by(all.size, number => {
-    Fact { place, at, verb } = all[number]
-    action: Action = match verb {
-      :start(units) => :start(units)
-      :resize(units) => :resize(units)
-      :stop => :stop
-    }
-
-    event = Event { meter, resource: place.name, at: times[at], action }
-    Report { customer: "acme", id: "e{number}", event }
-  })
+  numbered(all.map(fact => fact.event(meter)))
 }
 
 fn quantities(reports: [Report], meter: Meter) -> List<i128> {

@@ -1,11 +1,8 @@
 // These tests break each rule in `State.rules` on purpose, which the commands never do.
 import sim
 import tasks
-import ./helpers { state_after }
+import ./helpers { december, november, october, start_web, state_after }
 
-const october = YearMonth { year: 2026, month: 10 }
-const november = YearMonth { year: 2026, month: 11 }
-const december = YearMonth { year: 2026, month: 12 }
 const stop = Event { meter: :seats, resource: "ann", at: 0, action: :stop }
 
 // Returns a State in which October is closed.
@@ -247,11 +244,10 @@ fn take_steps(edit state: State, steps: [Step]) {
 
 // ## Reviews
 
-const start_web = "START acme e1 workers web 2026-10-31T20:00:00Z 2"
-const stop_web = "STOP acme e2 workers web 2026-11-01T00:00:00Z"
+const stop_at_midnight = "STOP acme e2 workers web 2026-11-01T00:00:00Z"
 
 test "usage counts as billed from when its month begins to close" {
-  var state = state_after([start_web, stop_web])
+  var state = state_after([start_web, stop_at_midnight])
   expect not state.review("acme", [], helpers.now).verdict.is_billed
   state.begin_closing(october, helpers.now)
   expect state.review("acme", [], helpers.now).verdict.is_billed
@@ -261,14 +257,15 @@ test "usage counts as billed from when its month begins to close" {
 
 test "a review can leave out an event that's about to be withdrawn" {
   id: Name = each("e1", "e2")
-  review = state_after([start_web, stop_web, "CLOSE 2026-10"]).review("acme", [id], helpers.now)
+  review =
+    state_after([start_web, stop_at_midnight, "CLOSE 2026-10"]).review("acme", [id], helpers.now)
   expect not review.verdict.is_billed
   expect review.verdict.is_running == (id == "e2")
 }
 
 test "a withdrawal brings a retired customer back just if it leaves something to bill" {
   stray = "STOP acme e3 seats ann 2026-10-15T00:00:00Z"
-  var state = state_after([start_web, stop_web, stray, "CLOSE 2026-10"])
+  var state = state_after([start_web, stop_at_midnight, stray, "CLOSE 2026-10"])
   state.customers.put("acme", Customer { since: october, retired_from: november })
 
   id = each("e1", "e2", "e3")
@@ -282,7 +279,12 @@ fn reviews_of(state: State, without: [Name]) -> Reviews {
 
 test "a withdrawal doesn't trust a review of another event, or from before another withdrawal" {
   // Either stop can go, but not both.
-  var state = state_after([start_web, stop_web, stop_web.replace("e2", "e3"), "CLOSE 2026-10"])
+  var state = state_after([
+    start_web,
+    stop_at_midnight,
+    stop_at_midnight.replace("e2", "e3"),
+    "CLOSE 2026-10",
+  ])
   state.customers.put("acme", Customer { since: october, retired_from: november })
   first = reviews_of(state, ["e2"])
   second = reviews_of(state, ["e3"])
@@ -300,7 +302,7 @@ test "a review can't retire a customer once they've had another event or withdra
     ("WITHDRAW acme e2 x", true),
     ("START acme2 e3 seats ann 2026-10-15T00:00:00Z 1", false),
   )
-  var state = state_after([start_web, stop_web, "CLOSE 2026-10"])
+  var state = state_after([start_web, stop_at_midnight, "CLOSE 2026-10"])
   reviews = reviews_of(state, [])
   expect helpers.send(edit state, line).starts_with("OK")
   if is_own {
@@ -313,7 +315,7 @@ test "a review can't retire a customer once they've had another event or withdra
 }
 
 test "a close puts a review out of date, but doesn't make its customer count as in use" {
-  var state = state_after([start_web, stop_web, "CLOSE 2026-10"])
+  var state = state_after([start_web, stop_at_midnight, "CLOSE 2026-10"])
   reviews = reviews_of(state, [])
   state.begin_closing(november, helpers.now)
   expect state.retire("acme", reviews) is :needs_reviews(_)

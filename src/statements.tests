@@ -1,7 +1,5 @@
+import ./helpers { november, october }
 import ./protocol
-
-const october = YearMonth { year: 2026, month: 10 }
-const november = YearMonth { year: 2026, month: 11 }
 
 fn parse_all(lines: [Str]) -> List<Report> {
   lines.map(line => {

@@ -1,20 +1,15 @@
 import ./events { Event, Meter }
+import ./helpers { numbered }
 
 type Resource = web | mail
 type EarlySecond = Int where 0 <= it <= 3
 data Fact { meter: Meter, resource: Resource, at: EarlySecond, action: Action }
 
-// Events are numbered by position.
-fn reports_of(facts: [Fact]) -> List<Report> {
-  List.filled_by(facts.size, number => {
-    Fact { meter, resource, at, action } = facts[number]
-    Report {
-      customer: "acme",
-      id: "e{number}",
-      event: Event { meter, resource: resource.name, at, action },
-    }
-  })
+fn Fact.event(self) -> Event {
+  Event { meter: @meter, resource: @resource.name, at: @at, action: @action }
 }
+
+fn reports_of(facts: [Fact]) -> List<Report> { numbered(facts.map(fact => fact.event())) }
 
 // Whether a resource runs just before a second. `own` are all about it.
 fn runs_before(own: [Fact], second: Int) -> Bool {
