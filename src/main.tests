@@ -47,7 +47,8 @@ fn sign_in(who: Str) -> Text {
   "AUTH {role} {who}-0123456789abcdef\n"
 }
 
-fn report_all(lines: [Str]) {
+// Sends new reports on one connection, and expects each to be recorded.
+fn report_all(lines: [Text]) {
   expect send("reporter", lines.join("\n")) == List.filled(lines.size, "OK recorded").join("\n")
 }
 
@@ -165,8 +166,7 @@ test "an event that races two closes counts once: on the statement, or as an adj
 
 test "whatever fails, a close can be finished, and a statement that was seen closed stays so" {
   with_server(() => {
-    expect send("reporter", start_web) == "OK recorded"
-    expect send("reporter", "START bolt e1 workers web 2026-10-31T23:00:00Z 1") == "OK recorded"
+    report_all([start_web, "START bolt e1 workers web 2026-10-31T23:00:00Z 1"])
     reply = simulate(() => send("staff", "CLOSE 2026-10"))
 
     seen = send("staff", "STATEMENT acme 2026-10")
@@ -211,7 +211,7 @@ test "whatever fails, a close that takes several changes ends with every custome
     // Each has a page and a summary, so one customer is left over for a second change.
     starts =
       List.filled_by(251, i => "START c{i.zero_pad(3)} e1 seats team 2026-10-15T00:00:00Z {i}")
-    expect send("reporter", starts.join("\n")).count("OK recorded") == starts.size
+    report_all(starts)
     closed = send("staff", "TOTALS 2026-10").replace("draft", "closed")
     expect closed.starts_with("OK 502 closed\n")
 
@@ -359,10 +359,7 @@ const wrong_usage = "usage acme 2026-10 workers hours=402.0000 seconds=1447200"
 const correction =
   "adjustment acme 2026-10 workers hours=-396.0000 seconds=-1425600 was=1447200 now=21600"
 
-fn report_wrong_size() {
-  lines = "{start_web}\n{stop_web}\n{wrong_resize}"
-  expect send("reporter", lines) == "OK recorded\nOK recorded\nOK recorded"
-}
+fn report_wrong_size() { report_all([start_web, stop_web, wrong_resize]) }
 
 const corrected_november = """
   OK 7 draft
@@ -439,7 +436,7 @@ test "a withdrawn stop raises the bill, and is listed under each month that it a
 test "a statement of several pages closes with a name in it that isn't ASCII" {
   with_server(() => {
     starts = List.filled_by(300, i => "START acme {i} seats {i} 2026-10-15T00:00:00Z 1")
-    expect send("reporter", starts.join("\n")).count("OK recorded") == starts.size
+    report_all(starts)
     expect send("staff", "CLOSE 2026-10") == "OK closed"
     withdrawals = List.filled_by(starts.size, i => "WITHDRAW acme {i} x")
     expect send("kanji", withdrawals.join("\n")).count("OK withdrawn") == starts.size
@@ -537,7 +534,7 @@ fn report_stray_stops() -> List<Text> {
     1_000,
     i => "STOP c{i / 100} {i.zero_pad(128)} seats {long_name} 2026-10-15T00:00:00Z",
   )
-  expect send("reporter", stops.join("\n")).count("OK recorded") == stops.size
+  report_all(stops)
   stops
 }
 
@@ -648,8 +645,7 @@ const acme_in_november =
   "usage acme 2026-11 workers hours=0.0000 seconds=0\nusage acme 2026-11 seats peak=0"
 
 fn retire_mistyped_name() {
-  lines = "{start_web}\n{stop_web}\n{mistyped}"
-  expect send("reporter", lines) == "OK recorded\nOK recorded\nOK recorded"
+  report_all([start_web, stop_web, mistyped])
   expect send("staff", "RETIRE acmee") == "ERR active"
   expect send("staff", "WITHDRAW acmee e1 typo") == "OK withdrawn"
   expect send("staff", "RETIRE acmee") == "OK retired"
@@ -709,9 +705,10 @@ test "a retired customer's stray stop is still a suspect, and its start brings t
 
 test "a resource of size 0 keeps its customer in use until it stops by the server's clock" {
   with_server(() => {
-    lines =
-      "START acme e1 seats a 2027-01-01T00:00:00Z 0\nSTOP acme e2 seats a 2027-01-07T00:00:00Z"
-    expect send("reporter", lines) == "OK recorded\nOK recorded"
+    report_all([
+      "START acme e1 seats a 2027-01-01T00:00:00Z 0",
+      "STOP acme e2 seats a 2027-01-07T00:00:00Z",
+    ])
     expect send("staff", "RETIRE acme") == "ERR active"
     set_clock("2027-01-07T00:00:00Z")
     expect send("staff", "RETIRE acme") == "OK retired"
@@ -859,7 +856,7 @@ test "so is any list, for any retired customers, and the same ones come back" (s
     names = ["list-acme", "list-bolt", "each-acme", "each-bolt"]
     for name in names {
       lines = List.filled_by(settled.size, n => "{settled[n].0} {name} e{n} {settled[n].1}")
-      report_all(lines.map(line => line[..]))
+      report_all(lines)
     }
 
     expect send("staff", "CLOSE 2026-10") == "OK closed"
@@ -938,14 +935,13 @@ test "a list that's too long for one change brings back the same customers as a 
   set_time_limit(120s)
   with_server(() => {
     at = "2026-10-01T00:00:00Z"
-    stray_ids = List.filled_by(9_999, n => "e{n}")
     for (name, last_ids) in [("away", ["a", "b"]), ("back", ["b", "a"])] {
-      strays = List.filled_by(stray_ids.size, n => "STOP {name} e{n} workers job{n} {at}")
-      report_all(strays.map(line => line[..]))
+      report_all(List.filled_by(9_999, n => "STOP {name} e{n} workers job{n} {at}"))
       report_all(["START {name} a workers w {at} 1", "STOP {name} b workers w {at}"])
       expect send("staff", "RETIRE {name}") == "OK retired"
 
-      list = (stray_ids + last_ids.map(id => Text(id))[..]).map(id => "WITHDRAW {name} {id} x")
+      var list = List.filled_by(9_999, n => "WITHDRAW {name} e{n} x")
+      for id in last_ids { list.push("WITHDRAW {name} {id} x") }
       expect send("staff", list.join("\n")) == List.filled(10_001, "OK withdrawn").join("\n")
     }
 
@@ -960,7 +956,7 @@ test "a list that's too long for one change brings back the same customers as a 
 test "a blank line in a list closes the connection, once the withdrawals before it are saved" {
   with_server(() => {
     stops = ["e1", "e2", "e3"].map(id => "STOP acme {id} seats a 2026-10-01T00:00:00Z")
-    report_all([stops[0], stops[1], stops[2]])
+    report_all(stops)
     _ = write_bytes("list", sign_in("staff"), 10s)
     reply =
       write_bytes("list", "WITHDRAW acme e1 x\nWITHDRAW acme e2 x\n\nWITHDRAW acme e3 x\n", 10s)
