@@ -72,3 +72,9 @@ pub fn state_after(lines: [Str]) -> State {
 
   state
 }
+
+// Returns a statement's charges, without their traces.
+pub fn charge_lines_of(edit state: State, request: Str) -> List<Text> {
+  reply = send(edit state, request)
+  reply.lines()[1..].filter(line => not line.starts_with(" ")).map(line => Text(line))
+}
