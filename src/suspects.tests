@@ -23,36 +23,33 @@ fn runs_before(own: [Fact], second: Int) -> Bool {
 }
 
 // A slow model, which judges each event by itself and shares no code with `find`.
-fn model_kind(facts: [Fact], fact: Fact) -> Kind? {
+fn model_kind(facts: [Fact], fact: Fact, cutoff: Second, bounds: Bounds) -> Kind? {
   own = facts.filter(other => other.meter == fact.meter and other.resource == fact.resource)
-  now = own.filter(other => other.at == fact.at).map(other => other.action)
-  was_running = runs_before(own, fact.at)
+  has_start = own.any(other => other.at == fact.at and other.action is :start(_))
+  has_stop = own.any(other => other.at == fact.at and other.action is :stop)
+  (was_running, is_running) = (runs_before(own, fact.at), runs_before(own, fact.at + 1))
   is_last = own.all(other => other.at <= fact.at)
-  if fact.action is not :stop and is_last and runs_before(own, fact.at + 1) { return :unstopped }
-  if fact.action is :start(_) and was_running and not now.has(:stop) { return :restarted }
-  if not was_running and now.all(action => action is not :start(_)) { :stray } else { none }
+  is_due = fact.at < cutoff
+
+  // These are in README.md's order, and the first that fits is given.
+  kinds: List<(Kind, Bool)> = [
+    (:unstopped, is_due and fact.action is not :stop and is_last and is_running),
+    (:restarted, is_due and fact.action is :start(_) and was_running and not has_stop),
+    (:stray, is_due and not was_running and not has_start),
+    (:misdated, fact.at < bounds.earliest or fact.at > bounds.latest),
+    (:ambiguous, is_due and fact.action is :resize(_) and has_start and has_stop and is_running),
+  ]
+
+  kinds.first_where(((_, fits)) => fits)?.0
 }
 
 const any_date = Bounds { earliest: 0, latest: 3 }
 
-fn is_ambiguous(facts: [Fact], fact: Fact) -> Bool {
-  own = facts.filter(other => other.meter == fact.meter and other.resource == fact.resource)
-  fact.action is :resize(_)
-    and own.any(other => other.at == fact.at and other.action is :start(_))
-    and own.any(other => other.at == fact.at and other.action is :stop)
-    and runs_before(own, fact.at + 1)
-}
-
 fn expect_like_model(facts: [Fact], cutoff: Second, bounds: Bounds) {
   var expected = List<Suspect>()
   for number, report in reports_of(facts) {
-    at = report.event.at
-    if at < cutoff and model_kind(facts, facts[number]) is some(kind) {
+    if model_kind(facts, facts[number], cutoff, bounds) is some(kind) {
       expected.push(Suspect { kind, report })
-    } else if at < bounds.earliest or at > bounds.latest {
-      expected.push(Suspect { kind: :misdated, report })
-    } else if at < cutoff and is_ambiguous(facts, facts[number]) {
-      expected.push(Suspect { kind: :ambiguous, report })
     }
   }
 
