@@ -22,7 +22,7 @@ test "a month that was billed correctly isn't adjusted" {
     == [workers(november, 0, 10)]
 }
 
-test "a statement has its own month even if nothing was used" {
+test "a statement charges for its own month even if nothing was used" {
   expect charges([], :workers, [], october, november) == [workers(november, 0, 0)]
 }
 

@@ -356,7 +356,7 @@ fn delivered_in(month: Month, fact: Fact) -> Delivery {
 }
 
 // Generated events seldom meet, so this tries every pair of instants. The stop comes late.
-test "so they do when one resource is released, and another taken, at any two instants" {
+test "bills add up when one resource is released, and another taken, at any two instants" {
   kind = each(Kind.all)
   first = Fact {
     customer: :acme,
@@ -377,7 +377,7 @@ test "so they do when one resource is released, and another taken, at any two in
 
 const phases: List<Phase> = Month.all.flat_map(month => [Phase.open(month), Phase.closing(month)])
 
-test "so they do when any event of a life arrives, and is withdrawn, in any two phases" {
+test "bills add up when any event of a life arrives, and is withdrawn, in any two phases" {
   start = Fact {
     customer: :acme,
     kind: each(Kind.all),
@@ -400,7 +400,7 @@ test "so they do when any event of a life arrives, and is withdrawn, in any two 
   expect_timely_billing(deliveries)
 }
 
-test "so they do when staff retire the customer whenever they can" {
+test "bills add up when staff retire the customer whenever they can" {
   start = Fact {
     customer: :acme,
     kind: each(Kind.all),

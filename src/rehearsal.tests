@@ -63,7 +63,7 @@ fn expect_like_slow(reports: [Report], ids: [Name], meter: Meter) {
   expect first_change(reports, harmless, october, december) is none
 }
 
-test "the first change is the one that measuring after each withdrawal finds" (
+test "a rehearsal stops at the same withdrawal as measuring after each one does" (
   facts: List<Fact>,
   numbers: List<u8>,
   meter: Meter,
@@ -74,7 +74,7 @@ test "the first change is the one that measuring after each withdrawal finds" (
   expect_like_slow(reports, reports.reversed().map(report => report.id), meter)
 }
 
-test "so it is for any three events of a resource, beside another that may hold the peak" {
+test "a rehearsal is right for any three events of a resource, beside one that may hold the peak" {
   choices = [Verb.start(1), :start(0), :resize(2), :stop].flat_map(verb => {
     [0, 2, 3, 5].map(at => Fact { place: :red, at: When(at), verb })[..]
   })

@@ -16,7 +16,7 @@ test "a customer with anything running or left to bill can't be retired" {
   expect send(edit state, "TOTALS 2026-11") == totals
 }
 
-test "adjustments that cancel out still have to reach a statement first" {
+test "a customer can't be retired until even adjustments that cancel out are on a statement" {
   var state = state_after([
     start_web,
     stop_web,

@@ -66,7 +66,7 @@ test "a resize in the second of a restart sets the size, and is a suspect" {
   expect send(edit state, request) == "OK 0 suspects"
 }
 
-test "such a resize is no suspect if its resource never runs" {
+test "a resize in the second of a start and a stop is no suspect if its resource never runs" {
   var state = state_after([tied[0], tied[1], tied[2]])
   expect send(edit state, "SUSPECTS 2026-11-01T00:00:00Z") == "OK 0 suspects"
 }

@@ -70,7 +70,7 @@ test "the suspects are those of a slow model" (
   }
 }
 
-test "so they are for any four events of one resource in three seconds, with or without a last stop" {
+test "the suspects are the model's for any four events in three seconds, stopped later or not" {
   choices = [Action.start(0), :resize(1), :stop].flat_map(action => {
     List.filled_by(3, at => Fact { meter: :seats, resource: :web, at, action })
   })

@@ -22,7 +22,7 @@ test "a seat that's released at the instant another is taken doesn't raise the p
   expect peak([span(1, 20, 30), span(1, 10, 20)]) == Peak { seats: 1, at: 10 }
 }
 
-test "seats that overlap for one second do raise it" {
+test "seats that overlap for one second raise the peak" {
   expect peak([span(1, 10, 21), span(3, 20, 30)]) == Peak { seats: 4, at: 20 }
 }
 

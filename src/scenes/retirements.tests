@@ -167,7 +167,7 @@ test "a customer's own new report may get a retirement that it races refused, wi
   })
 }
 
-test "no other report does" {
+test "a duplicate, a conflict or another customer's report never gets a retirement refused" {
   with_server(() => {
     (line, reply) = each(
       (stray_stop.replace("bolt", "bolt2"), "OK recorded"),

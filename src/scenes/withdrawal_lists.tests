@@ -50,7 +50,9 @@ const settled: List<(Text, Text)> = [
   ("STOP", "seats b 2026-10-03T00:00:00Z"),
 ]
 
-test "so is any list, for any retired customers, and the same ones come back" (slips: List<Slip>) {
+test "any list for retired customers has the replies and effects of its withdrawals sent singly" (
+  slips: List<Slip>,
+) {
   with_server(() => {
     names = ["list-acme", "list-bolt", "each-acme", "each-bolt"]
     for name in names {
@@ -75,7 +77,7 @@ test "so is any list, for any retired customers, and the same ones come back" (s
   })
 }
 
-test "a list is answered without waiting for the rest of a line, and the lines after it are too" {
+test "withdrawals are answered without waiting for the rest of a line, and later lines are too" {
   with_server(() => {
     report_wrong_size()
     _ = write_bytes("list", sign_in("staff"), 10s)
@@ -103,7 +105,7 @@ fn retire_with_two_stops() {
 
 const lost_stop = "adjustment acme 2026-10 workers hours=2.0000 seconds=7200 was=21600 now=28800"
 
-test "two lists that race don't lose a charge that only both together leave" {
+test "two lists of withdrawals that race don't lose a charge that only both together leave" {
   with_server(() => {
     retire_with_two_stops()
     replies = simulate(only: [], () => tasks.map(["e2", "e3"], id => {
@@ -116,7 +118,7 @@ test "two lists that race don't lose a charge that only both together leave" {
   })
 }
 
-test "whatever fails, a list that's sent again leaves its charge" {
+test "whatever fails, a list of withdrawals that's sent again leaves its charge" {
   with_server(() => {
     retire_with_two_stops()
     list = "WITHDRAW acme e2 x\nWITHDRAW acme e3 x"
@@ -130,7 +132,7 @@ test "whatever fails, a list that's sent again leaves its charge" {
   })
 }
 
-test "a list that's too long for one change brings back the same customers as a short one" {
+test "withdrawals that are too many for one change still bring back just the right customer" {
   set_time_limit(120s)
   with_server(() => {
     at = "2026-10-01T00:00:00Z"
@@ -152,7 +154,7 @@ test "a list that's too long for one change brings back the same customers as a 
   })
 }
 
-test "a blank line in a list closes the connection, once the withdrawals before it are saved" {
+test "a blank line among withdrawals closes the connection, once those before it are saved" {
   with_server(() => {
     stops = ["e1", "e2", "e3"].map(id => "STOP acme {id} seats a 2026-10-01T00:00:00Z")
     report_all(stops)
