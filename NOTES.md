@@ -28,13 +28,12 @@ None.
 
 ### Months and statements
 - Usage before the first month isn't billed, and a resource that started earlier counts from that month's first second.
-- The open month is the first that hasn't begun to close, even if it has ended. Only its statement has adjustments.
+- Only the open month's statement has adjustments, even if that month has ended and later ones have drafts.
 - A month closes for every customer together. At most 20,000 are expected, so the close's last check may hold up reports while it looks at each.
 - A close that loses its connection may still take effect, even after a later request has been given a draft.
-- A draft counts up to the server's present time. There are no drafts while a close is unfinished.
+- A draft counts up to the server's present time.
 - A customer has a statement for every month from the one that was open when their first event arrived, except while they're retired. That's so even if it's all zeros, or all of their events are withdrawn.
 - Workers are metered to the second. A month's hours are rounded half up to four places, and an adjustment's are the difference of two such totals.
-- Late events and withdrawals that leave a month's quantity as it was make no adjustment.
 - Each month's adjustment lists all of a changed resource's late and newly withdrawn events up to that month's end, so an event may be listed under several months. The late ones are in order of id, and the withdrawn ones in order of arrival.
 - Events that an earlier release saved without their order of arrival go by the month that was open, and then by id. Within that month they come before any that have an order.
 

@@ -3,7 +3,7 @@
 
 The store does that to one whose files it has replaced, if it goes unread for a minute, and sooner
 while it merges its files. It takes millions of events to keep a request busy for that long, so this
-freezes the server partway through a request, or reads the reply slowly. It takes three minutes:
+freezes the server partway through a request, or reads the reply slowly. It takes two or three minutes:
 
     stet build && PROGRAM=tmp/main slow/busy.py
 """
