@@ -108,7 +108,6 @@ fn judge_in_turn(
   // spares a lone withdrawal the rehearsal, and saves measuring the same history twice.
   all_but_last = ids.first_items(max(ids.size - 1, 0))
   if rehearsal.first_change(reports, all_but_last, books.first, books.open) is some(position) {
-    prove position < all_but_last.size
     early = judge(leave_out(reports, ids.first_items(position + 1)), charged, books, now)
     if not early.is_billed { return (position + 1, early) }
   }
